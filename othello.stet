@@ -1,0 +1,3 @@
+// A directory of meters, which tells small relays which collector owns each one.
+
+pub module
