@@ -55,6 +55,8 @@ pub inline fn Cells.filled_by(layout: Layout, width: Width, value_at: fn(Int) ->
   size = packed_size(layout, width) + padding
   bytes.reserve_exact(size)
   for cell in 0..layout.cell_count() {
+    invariant 0 <= pending_bits < 32 and 8 * bytes.size + pending_bits == cell * width
+
     pending |= u64(value_at(cell)) << pending_bits
     pending_bits += width
     if pending_bits >= 32 {
@@ -69,7 +71,21 @@ pub inline fn Cells.filled_by(layout: Layout, width: Width, value_at: fn(Int) ->
   Cells { layout, width, bytes }
 }
 
-pub fn Cells.packed(self) -> [u8] { @bytes[..@bytes.size - padding] }
+// Both arrays as they are in a message.
+pub data Image { layout: Layout, width: Width, packed: [u8] }
+  where packed.size == packed_size(layout, width)
+
+pub fn Cells.of(image: Image) -> Cells {
+  var bytes = List<u8>()
+  bytes.reserve_exact(image.packed.size + padding)
+  bytes.extend(image.packed)
+  bytes.grow_by(padding, 0)
+  Cells { layout: image.layout, width: image.width, bytes }
+}
+
+pub fn Cells.image(self) -> Image {
+  Image { layout: @layout, width: @width, packed: @bytes[..@bytes.size - padding] }
+}
 
 pub inline fn Cells.lookup(self, meter: Meter) -> Collector {
   (first, second) = @layout.cells_of(meter)

@@ -17,7 +17,7 @@ fn plainly_packed(values: [u32], width: Width) -> List<u8> {
 test "the packing, worked by hand" {
   values: [u32; 4] = [6, 1, 4, 7]
   cells = Cells.filled_by(layout_of(2), 3, cell => values[cell])
-  expect cells.packed() == [0b00_001_110, 0b111_1]
+  expect cells.image().packed == [0b00_001_110, 0b111_1]
 }
 
 test "packed cells agree with a plain list, at every width" {
@@ -31,7 +31,7 @@ test "packed cells agree with a plain list, at every width" {
         difference = u32(rng.below(1 << width))
         cells.flip(u32(cell), difference)
         values[cell] ^= difference
-        expect cells.packed() == plainly_packed(values, width)
+        expect cells.image().packed == plainly_packed(values, width)
       }
     }
   }

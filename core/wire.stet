@@ -1,0 +1,80 @@
+// The messages that headquarters sends to relays. All numbers are little-endian.
+//
+//   1 byte    the kind: 'S' for a snapshot
+//   8 bytes   the generation
+//   8 bytes   the sequence number
+//   the body
+//   4 bytes   the CRC-32C of all the bytes before it
+//
+// A snapshot's body is an image of both arrays:
+//
+//   1 byte    the bits in a cell, from 1 to 32
+//   4 bytes   the cells in each array, from 1 to 2^31 - 1
+//   16 bytes  the first array's seed, and the second's
+//   the rest  the cells, lowest bit first, and padded with zeros to a whole byte
+
+must not panic
+
+import crc
+import ./cells { ArraySize, Image, Layout, Width, packed_size }
+
+const header_size = 17
+const image_header_size = 21
+const checksum_size = 4
+
+// Says which directory a state comes from, and how many patches that had emitted.
+pub data Version { generation: u64, sequence: u64 }
+
+pub type Body = snapshot(Image)
+
+pub data Message { version: Version, body: Body }
+
+pub fn encode_snapshot(version: Version, image: Image) -> List<u8> {
+  var bytes = begin('S', version, image_header_size + image.packed.size)
+  bytes.push(u8(image.width))
+  bytes.put_le32(u32(image.layout.array_size))
+  bytes.put_le64(image.layout.first_seed)
+  bytes.put_le64(image.layout.second_seed)
+  bytes.extend(image.packed)
+  seal(bytes)
+}
+
+fn begin(kind: u8, version: Version, body_size: Size) -> List<u8> {
+  var bytes = List<u8>()
+  bytes.reserve_exact(header_size + body_size + checksum_size)
+  bytes.push(kind)
+  bytes.put_le64(version.generation)
+  bytes.put_le64(version.sequence)
+  bytes
+}
+
+fn seal(take bytes: List<u8>) -> List<u8> {
+  var sealed = bytes
+  sealed.put_le32(crc.crc32c(0, sealed))
+  sealed
+}
+
+// Returns none unless the bytes are exactly one whole, undamaged message.
+pub fn decode(bytes: [u8]) -> Message? {
+  if bytes.size < header_size + checksum_size { return none }
+  end = bytes.size - checksum_size
+  if bytes.load_le32(end) != crc.crc32c(0, bytes[..end]) { return none }
+
+  body: Body = match bytes[0] {
+    'S' => :snapshot(try decode_image(bytes[header_size..end]))
+    else => return none
+  }
+
+  version = Version { generation: bytes.load_le64(1), sequence: bytes.load_le64(9) }
+  Message { version, body }
+}
+
+fn decode_image(body: [u8]) -> Image? {
+  if body.size < image_header_size { return none }
+  width = try Width.of(body[0])
+  array_size = try ArraySize.of(body.load_le32(1))
+  layout = Layout { array_size, first_seed: body.load_le64(5), second_seed: body.load_le64(13) }
+  packed = body[image_header_size..]
+  if packed.size != packed_size(layout, width) { return none }
+  Image { layout, width, packed }
+}

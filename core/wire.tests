@@ -1,0 +1,32 @@
+const version = Version { generation: 0x0102, sequence: 3 }
+const layout = Layout { array_size: 2, first_seed: 4, second_seed: 5 }
+
+fn sample_snapshot() -> List<u8> {
+  encode_snapshot(version, Image { layout, width: 3, packed: [0x0e, 0x0f] })
+}
+
+// Returns the message with one byte replaced, and a checksum that's right for the result.
+fn with_byte(message: [u8], at: Int, byte: u8) -> List<u8> {
+  var bytes = copy message[..message.size - checksum_size]
+  bytes[at] = byte
+  seal(bytes)
+}
+
+test "a snapshot, worked by hand" {
+  bytes = sample_snapshot()
+  expect bytes[..17] == ['S', 2, 1, 0, 0, 0, 0, 0, 0, 3, 0, 0, 0, 0, 0, 0, 0]
+  expect bytes[17..40] == [3, 2, 0, 0, 0, 4, 0, 0, 0, 0, 0, 0, 0, 5, 0, 0, 0, 0, 0, 0, 0, 14, 15]
+  expect bytes[40..] == crc.crc32c(0, bytes[..40]).le_bytes()
+
+  image = Image { layout, width: 3, packed: [0x0e, 0x0f] }
+  expect decode(bytes) == Message { version, body: :snapshot(image) }
+}
+
+test "an impossible image is refused, even with a good checksum" {
+  bytes = sample_snapshot()
+  expect decode(with_byte(bytes, 0, 'X')) is none
+  for width in [0, 2, 5, 33] { expect decode(with_byte(bytes, 17, u8(width))) is none }
+  for array_size in [0, 1, 3] { expect decode(with_byte(bytes, 18, u8(array_size))) is none }
+  expect decode(with_byte(bytes, 21, 0x80)) is none
+  for size in 0..40 { expect decode(seal(copy bytes[..size])) is none }
+}
