@@ -1,0 +1,40 @@
+import ./plain
+
+// Returns the meters from 0 to 39, apart from those that would close a cycle.
+fn meters_without_cycle(layout: Layout) -> List<Meter> {
+  var meters = List<Meter>()
+  for n in 0..40 {
+    if not plain.has_cycle(layout, meters + [u64(n)]) { meters.push(u64(n)) }
+  }
+
+  meters
+}
+
+// Compares the forest with the plain version, for both registered meters and new ones.
+fn expect_to_hold(forest: Forest, meters: [Meter]) {
+  var walks = Walks.new()
+  expect forest.size() == meters.size
+  for n in 0..50 {
+    meter = u64(n)
+    own = forest.find(meter)
+    expect own.map(id => forest.collectors[id]) == meters.find(meter).map(_ => u32(n + 100))
+
+    labels = plain.groups(forest.layout, meters.filter(other => other != meter))
+    (first, second) = forest.layout.cells_of(meter)
+    all_cells = List.filled_by(labels.size, cell => u32(cell))
+    trees = [first, second].map(end => all_cells.filter(cell => labels[cell] == labels[end]))
+    smaller = if trees[1].size < trees[0].size { trees[1] } else { trees[0] }
+    found = forest.smaller_group(meter, own, edit walks)
+    if labels[first] == labels[second] {
+      expect found is none
+    } else {
+      expect found?.sorted() == smaller
+    }
+  }
+}
+
+test "meters, groups and cycles agree with a plain version" (first_seed: u64, second_seed: u64) {
+  layout = Layout { array_size: 24, first_seed, second_seed }
+  meters = meters_without_cycle(layout)
+  expect_to_hold(Forest.new(layout, meters, meters.map(meter => u32(meter + 100))), meters)
+}
