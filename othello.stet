@@ -2,11 +2,12 @@
 //
 // It's an Othello hash. Each meter hashes to one cell in each of two arrays, and the XOR of those
 // cells is its collector. Headquarters keeps a Directory, which knows the meters. A Relay has only
-// the arrays.
+// the arrays, and follows the patches that the Directory emits.
 
 pub module
 
-import ./core/cells { ArraySize, Cells, fits }
+import ./core/cells { ArraySize, Cell, Cells, fits }
+import ./core/forest { Forest, Walks }
 import ./core/peeling
 import ./core/wire
 import ./relay
@@ -37,19 +38,33 @@ pub data Settings {
 }
 
 // Why the directory refused a change. A refused change leaves it as it was.
-pub type Error = already_registered(Meter) | collector_too_large(Collector) | full
+pub type Error =
+  | already_registered(Meter)
+  | not_registered(Meter)
+  | collector_too_large(Collector)
+  | full
 
 Error is Shown {
   fn text(self) -> Text {
     match self {
       :already_registered(meter) => "meter {meter} is already registered"
+      :not_registered(meter) => "meter {meter} isn't registered"
       :collector_too_large(collector) => "collector {collector} doesn't fit in collector_bits"
       :full => "a directory can't have more than {max_meters} meters"
     }
   }
 }
 
-pub type Directory { cells: Cells, pub readonly capacity: Capacity, pub readonly version: Version }
+// One change, for every relay to apply. Only the bytes need to be sent.
+pub data Patch { version: Version, bytes: List<u8> }
+
+pub type Directory {
+  forest: Forest,
+  cells: Cells,
+  walks: Walks,
+  pub readonly capacity: Capacity,
+  pub readonly version: Version,
+}
 
 // Makes a directory of the given meters, each with its collector.
 pub fn Directory.new(settings: Settings, assignments: [(Meter, Collector)] = []) -> Directory
@@ -66,12 +81,41 @@ pub fn Directory.new(settings: Settings, assignments: [(Meter, Collector)] = [])
     fail :already_registered(e.meter)
   }
 
-  version = Version { generation: settings.generation, sequence: 0 }
-  Directory { cells: solved, capacity, version }
+  Directory {
+    forest: Forest.new(solved.layout, meters, collectors),
+    cells: solved,
+    walks: Walks.new(),
+    capacity,
+    version: Version { generation: settings.generation, sequence: 0 },
+  }
+}
+
+// The number of registered meters.
+pub fn Directory.size(self) -> Size { @forest.size() }
+
+// Returns a meter's collector, or none if it isn't registered.
+pub fn Directory.lookup(self, meter: Meter) -> Collector? {
+  @forest.collectors[try @forest.find(meter)]
+}
+
+// Moves a registered meter to a collector. This never needs a rebuild.
+pub fn Directory.reassign(edit self, meter: Meter, collector: Collector) -> Patch fails Error {
+  check_collector(collector, @cells.width)
+  edge = @forest.find(meter) else fail :not_registered(meter)
+  group = @forest.smaller_group(meter, edge, edit @walks) else panic("the graph has no cycle")
+  @forest.set_collector(edge, collector)
+  @flip_group(group, @cells.lookup(meter) ^ collector)
 }
 
 // Returns the message that starts a relay at the directory's current version.
 pub fn Directory.snapshot(self) -> List<u8> { wire.encode_snapshot(@version, @cells.image()) }
+
+fn Directory.flip_group(edit self, group: [Cell], difference: u32) -> Patch {
+  changed = if difference == 0 { group[..0] } else { group }
+  for cell in changed { @cells.flip(cell, difference) }
+  @version.sequence += 1
+  Patch { version: @version, bytes: wire.encode_group(@version, difference, changed) }
+}
 
 fn check_collector(collector: Collector, width: Width) fails Error {
   if not fits(collector, width) { fail :collector_too_large(collector) }

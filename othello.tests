@@ -33,3 +33,31 @@ test "a snapshot that's cut short or has a flipped bit is refused" {
     expect Relay.new(flipped) fails :damaged
   }
 }
+
+test "a relay follows reassignments" (moves: List<(u8, u8)>) {
+  var owners = List.filled_by(256, n => (u64(n), u32(0)))
+  var directory = Directory.new(settings, owners), relay = Relay.new(directory.snapshot())
+  for (meter, collector) in moves {
+    patch = directory.reassign(meter, collector)
+    owners[meter].1 = collector
+    relay.apply(patch.bytes)
+    expect relay.version == patch.version and directory.lookup(meter) == u32(collector)
+    expect owners.all(((number, owner)) => relay.lookup(number) == owner)
+  }
+}
+
+test "a refused reassignment changes nothing" {
+  var directory = Directory.new(settings, [(5, 1)])
+  before = directory.snapshot()
+  expect directory.reassign(6, 1) fails :not_registered(6)
+  expect directory.reassign(5, 256) fails :collector_too_large(256)
+  expect directory.snapshot() == before and directory.lookup(5) == 1 and directory.lookup(6) is none
+}
+
+test "moving a meter to the collector that it has gives a patch with no cells" {
+  var directory = Directory.new(settings, [(5, 1)]), relay = Relay.new(directory.snapshot())
+  patch = directory.reassign(5, 1)
+  expect wire.decode(patch.bytes)?.body is some(:group(group)) and group.size() == 0
+  relay.apply(patch.bytes)
+  expect relay.lookup(5) == 1 and relay.version.sequence == 1
+}

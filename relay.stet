@@ -5,18 +5,25 @@ pub module
 // A relay reads bytes from the network, so nothing here may be able to crash it.
 must not panic
 
-import ./core/cells { Cells, Collector, Meter }
-import ./core/wire
+import ./core/cells { Cells, Collector, Meter, fits }
+import ./core/wire { Group }
 
 pub type Version = wire.Version
 
 // Why a relay refused a message. A refused message changes nothing.
-pub type Refusal = damaged
+pub type Refusal =
+  | damaged     // It's cut short or corrupt. Ask for it again.
+  | wrong_kind  // It's a snapshot where a patch was needed, or the other way around.
+  | stale       // The relay is already past it. Drop it.
+  | gap         // The relay has missed something before it. Ask for that, or for a snapshot.
 
 Refusal is Shown {
   fn text(self) -> Text {
     match self {
       :damaged => "the message is incomplete or damaged"
+      :wrong_kind => "a snapshot and a patch have been mixed up"
+      :stale => "the relay is already past this message"
+      :gap => "the relay has missed an earlier message"
     }
   }
 }
@@ -26,7 +33,7 @@ pub type Relay { cells: Cells, pub readonly version: Version }
 // Starts a relay from the bytes of Directory.snapshot.
 pub fn Relay.new(snapshot: [u8]) -> Relay fails Refusal {
   message = wire.decode(snapshot) else fail :damaged
-  :snapshot(image) = message.body
+  :snapshot(image) = message.body else fail :wrong_kind
   Relay { cells: Cells.of(image), version: message.version }
 }
 
@@ -36,6 +43,49 @@ pub fn Relay.lookup(self, meter: Meter) -> Collector {
   claim never allocates
 
   @cells.lookup(meter)
+}
+
+// Applies the whole of a patch if it's the next one, and otherwise none of it.
+pub fn Relay.apply(edit self, patch: [u8]) fails Refusal {
+  claim if fails { identical(self, old self) }
+
+  // These read the patch's own bytes, so they don't depend on the decoder.
+  claim if succeeds { patch.le64(1) == old @version.generation }
+  claim if succeeds {
+    patch.le64(9) is some(sequence) and sequence == old @version.sequence + 1
+  }
+
+  claim if succeeds {
+    patch.le64(1) == @version.generation and patch.le64(9) == @version.sequence
+  }
+
+  message = wire.decode(patch) else fail :damaged
+  :group(group) = message.body else fail :wrong_kind
+  check_is_next(message.version, @version)
+  flip_group(edit @cells, group)
+  @version = message.version
+}
+
+fn check_is_next(offered: Version, current: Version) fails Refusal {
+  claim succeeds
+    == (offered.generation == current.generation and offered.sequence == current.sequence + 1)
+
+  if offered <= current { fail :stale }
+  if offered.generation > current.generation or offered.sequence - current.sequence > 1 {
+    fail :gap
+  }
+}
+
+// Checks the whole group before it changes any cell.
+fn flip_group(edit arrays: Cells, group: Group) fails Refusal {
+  claim if fails { identical(arrays, old arrays) }
+
+  if not fits(group.difference, arrays.width) { fail :damaged }
+  for at in 0..group.size() {
+    if group.cell(at) >= arrays.layout.cell_count() { fail :damaged }
+  }
+
+  for at in 0..group.size() { arrays.flip(group.cell(at), group.difference) }
 }
 
 // The bytes that the two arrays take.

@@ -1,6 +1,6 @@
 // The messages that headquarters sends to relays. All numbers are little-endian.
 //
-//   1 byte    the kind: 'S' for a snapshot
+//   1 byte    the kind: 'S' for a snapshot, or 'G' for a patch to one group of cells
 //   8 bytes   the generation
 //   8 bytes   the sequence number
 //   the body
@@ -12,11 +12,16 @@
 //   4 bytes   the cells in each array, from 1 to 2^31 - 1
 //   16 bytes  the first array's seed, and the second's
 //   the rest  the cells, lowest bit first, and padded with zeros to a whole byte
+//
+// A group's body is:
+//
+//   4 bytes   the number to XOR into each of the cells
+//   the rest  the cells' numbers, in 4 bytes each. There may be none
 
 must not panic
 
 import crc
-import ./cells { ArraySize, Image, Layout, Width, packed_size }
+import ./cells { ArraySize, Cell, Image, Layout, Width, packed_size }
 
 const header_size = 17
 const image_header_size = 21
@@ -25,7 +30,21 @@ const checksum_size = 4
 // Says which directory a state comes from, and how many patches that had emitted.
 pub data Version { generation: u64, sequence: u64 }
 
-pub type Body = snapshot(Image)
+Version is Ordered
+
+// A difference to XOR into some cells. Their numbers are left in the message, so that a relay needs
+// no memory for them.
+pub data Group { difference: u32, numbers: [u8] }
+
+pub fn Group.size(self) -> Size { @numbers.size / 4 }
+
+pub fn Group.cell(self, at: Int) -> Cell {
+  require 0 <= at < @size()
+
+  @numbers.load_le32(4 * at)
+}
+
+pub type Body = snapshot(Image) | group(Group)
 
 pub data Message { version: Version, body: Body }
 
@@ -39,7 +58,16 @@ pub fn encode_snapshot(version: Version, image: Image) -> List<u8> {
   seal(bytes)
 }
 
-fn begin(kind: u8, version: Version, body_size: Size) -> List<u8> {
+pub fn encode_group(version: Version, difference: u32, group: [Cell]) -> List<u8> {
+  var bytes = begin('G', version, 4 + 4 * group.size)
+  bytes.put_le32(difference)
+  bytes.put_le32s(group, cell => cell)
+  seal(bytes)
+}
+
+fn begin(kind: u8, version: Version, body_size: Int) -> List<u8> {
+  require 0 <= body_size < 1 << 60
+
   var bytes = List<u8>()
   bytes.reserve_exact(header_size + body_size + checksum_size)
   bytes.push(kind)
@@ -62,6 +90,7 @@ pub fn decode(bytes: [u8]) -> Message? {
 
   body: Body = match bytes[0] {
     'S' => :snapshot(try decode_image(bytes[header_size..end]))
+    'G' => :group(try decode_group(bytes[header_size..end]))
     else => return none
   }
 
@@ -77,4 +106,9 @@ fn decode_image(body: [u8]) -> Image? {
   packed = body[image_header_size..]
   if packed.size != packed_size(layout, width) { return none }
   Image { layout, width, packed }
+}
+
+fn decode_group(body: [u8]) -> Group? {
+  if body.size < 4 or body.size % 4 != 0 { return none }
+  Group { difference: body.load_le32(0), numbers: body[4..] }
 }

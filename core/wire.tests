@@ -30,3 +30,20 @@ test "an impossible image is refused, even with a good checksum" {
   expect decode(with_byte(bytes, 21, 0x80)) is none
   for size in 0..40 { expect decode(seal(copy bytes[..size])) is none }
 }
+
+test "a group's patch, worked by hand" {
+  bytes = encode_group(version, 6, [1, 0x0203])
+  expect bytes[..17] == ['G', 2, 1, 0, 0, 0, 0, 0, 0, 3, 0, 0, 0, 0, 0, 0, 0]
+  expect bytes[17..29] == [6, 0, 0, 0, 1, 0, 0, 0, 3, 2, 0, 0]
+  expect bytes[29..] == crc.crc32c(0, bytes[..29]).le_bytes()
+
+  :group(group) = decode(bytes)?.body else panic("it's a group")
+  expect group.difference == 6 and group.size() == 2 and group.cell(1) == 0x0203
+}
+
+test "a group that ends inside a number is refused, even with a good checksum" {
+  bytes = encode_group(version, 6, [1, 2])
+  for size in 0..=29 {
+    expect (decode(seal(copy bytes[..size])) is not none) == [21, 25, 29].has(size)
+  }
+}

@@ -1,0 +1,68 @@
+import ./othello { Directory, Settings }
+
+fn new_directory(generation: u64 = 7) -> Directory {
+  Directory.new(Settings { collector_bits: 8, generation }, [(5, 1), (6, 2)])
+}
+
+fn expect_refusal(edit relay: Relay, patch: [u8], refusal: Refusal) {
+  before = copy relay
+  relay.apply(patch) catch e {
+    expect e == refusal and relay == before
+    return
+  }
+
+  expect false
+}
+
+test "only the next patch is accepted" {
+  var directory = new_directory(), relay = Relay.new(directory.snapshot())
+  patches = List.filled_by(4, n => directory.reassign(5, u32(10 + n)).bytes)
+  for next, patch in patches {
+    for earlier in patches[..next] { expect_refusal(edit relay, earlier, :stale) }
+    for later in patches[next + 1..] { expect_refusal(edit relay, later, :gap) }
+    relay.apply(patch)
+    expect relay.lookup(5) == 10 + next and relay.lookup(6) == 2
+  }
+}
+
+test "another generation's patch is refused, even if it has the next number" {
+  var relay = Relay.new(new_directory().snapshot())
+  var older = new_directory(6), newer = new_directory(8)
+  expect_refusal(edit relay, older.reassign(5, 3).bytes, :stale)
+  expect_refusal(edit relay, newer.reassign(5, 3).bytes, :gap)
+}
+
+test "sequence numbers don't wrap around" {
+  last = Version { generation: 7, sequence: u64.max_value() }
+  expect check_is_next(Version { ..last, sequence: 0 }, last) fails :stale
+  expect check_is_next(last, Version { ..last, sequence: 0 }) fails :gap
+}
+
+test "a patch that's cut short, is too long or has a flipped bit is refused" {
+  var directory = new_directory(), relay = Relay.new(directory.snapshot())
+  patch = directory.reassign(5, 3).bytes
+  for size in 0..patch.size { expect_refusal(edit relay, patch[..size], :damaged) }
+  expect_refusal(edit relay, patch + [0, 0, 0, 0], :damaged)
+  for bit in 0..8 * patch.size {
+    var flipped = copy patch
+    flipped[bit / 8] ^= u8(1) << (bit % 8)
+    expect_refusal(edit relay, flipped, :damaged)
+  }
+
+  relay.apply(patch)
+}
+
+test "a patch that doesn't fit the arrays is refused, even with a good checksum" {
+  var relay = Relay.new(new_directory().snapshot())
+  next = Version { generation: 7, sequence: 1 }
+  end = u32(relay.cells.layout.cell_count())
+  expect_refusal(edit relay, wire.encode_group(next, 1, [0, end]), :damaged)
+  expect_refusal(edit relay, wire.encode_group(next, 256, [0]), :damaged)
+  relay.apply(wire.encode_group(next, 255, [0, end - 1]))
+}
+
+test "a snapshot isn't a patch, and a patch isn't a snapshot" {
+  var directory = new_directory(), relay = Relay.new(directory.snapshot())
+  expect Relay.new(directory.reassign(5, 3).bytes) fails :wrong_kind
+  expect_refusal(edit relay, directory.snapshot(), :wrong_kind)
+}
