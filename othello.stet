@@ -55,13 +55,15 @@ Error is Shown {
   }
 }
 
-// One change, for every relay to apply. Only the bytes need to be sent.
-pub data Patch { version: Version, bytes: List<u8> }
+// One change, for every relay to apply. Only the bytes need to be sent. A rebuild's patch is as
+// large as a snapshot, and any other is typically under 40 bytes.
+pub data Patch { version: Version, is_rebuild: Bool, bytes: List<u8> }
 
 pub type Directory {
   forest: Forest,
   cells: Cells,
   walks: Walks,
+  seed_state: u64,
   pub readonly capacity: Capacity,
   pub readonly version: Version,
 }
@@ -85,6 +87,7 @@ pub fn Directory.new(settings: Settings, assignments: [(Meter, Collector)] = [])
     forest: Forest.new(solved.layout, meters, collectors),
     cells: solved,
     walks: Walks.new(),
+    seed_state,
     capacity,
     version: Version { generation: settings.generation, sequence: 0 },
   }
@@ -96,6 +99,22 @@ pub fn Directory.size(self) -> Size { @forest.size() }
 // Returns a meter's collector, or none if it isn't registered.
 pub fn Directory.lookup(self, meter: Meter) -> Collector? {
   @forest.collectors[try @forest.find(meter)]
+}
+
+// Registers a meter. If that would close a cycle, or there's no room for it, the directory is
+// rebuilt with new seeds.
+pub fn Directory.add(edit self, meter: Meter, collector: Collector) -> Patch fails Error {
+  check_collector(collector, @cells.width)
+  if @forest.find(meter) is not none { fail :already_registered(meter) }
+  capacity = capacity_for(@size() + 1, @capacity)
+
+  group = @forest.smaller_group(meter, none, edit @walks)
+  @forest.insert(meter, collector)
+  if capacity == @capacity and group is some(found) {
+    @flip_group(found, @cells.lookup(meter) ^ collector)
+  } else {
+    @rebuild(capacity)
+  }
 }
 
 // Moves a registered meter to a collector. This never needs a rebuild.
@@ -114,7 +133,26 @@ fn Directory.flip_group(edit self, group: [Cell], difference: u32) -> Patch {
   changed = if difference == 0 { group[..0] } else { group }
   for cell in changed { @cells.flip(cell, difference) }
   @version.sequence += 1
-  Patch { version: @version, bytes: wire.encode_group(@version, difference, changed) }
+  bytes = wire.encode_group(@version, difference, changed)
+  Patch { version: @version, is_rebuild: false, bytes }
+}
+
+fn Directory.rebuild(edit self, capacity: Capacity) -> Patch {
+  meters = @forest.meters()
+  array_size = array_size_for(capacity)
+  width = @cells.width
+  @cells = peeling.solve(meters, @forest.collectors, array_size, width, edit @seed_state) catch _ {
+    panic("no meter is in the forest twice")
+  }
+
+  @forest.relink(@cells.layout)
+  @capacity = capacity
+  @version.sequence += 1
+  Patch {
+    version: @version,
+    is_rebuild: true,
+    bytes: wire.encode_rebuild(@version, @cells.image()),
+  }
 }
 
 fn check_collector(collector: Collector, width: Width) fails Error {

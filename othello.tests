@@ -61,3 +61,42 @@ test "moving a meter to the collector that it has gives a patch with no cells" {
   relay.apply(patch.bytes)
   expect relay.lookup(5) == 1 and relay.version.sequence == 1
 }
+
+test "a refused addition changes nothing, even when there's no room" {
+  var directory = Directory.new(Settings { ..settings, capacity: each(1, 9) }, [(5, 1)])
+  before = (directory.snapshot(), directory.capacity)
+  expect directory.add(5, 2) fails :already_registered(5)
+  expect directory.add(6, 256) fails :collector_too_large(256)
+  expect (directory.snapshot(), directory.capacity) == before
+  expect directory.size() == 1 and directory.lookup(5) == 1
+}
+
+test "an addition that would close a cycle rebuilds with new seeds" {
+  var directory = Directory.new(settings, [(0, 1)]), relay = Relay.new(directory.snapshot())
+  before = directory.cells.layout
+  var twin = u64(1)
+  while before.cells_of(twin) != before.cells_of(0) { twin += 1 }
+
+  // With the same collector, the cells are right as they are, but the two could never be parted.
+  collector = each(u32(1), 2)
+  patch = directory.add(twin, collector)
+  after = directory.cells.layout
+  expect patch.is_rebuild and after.array_size == before.array_size
+  expect after.first_seed != before.first_seed and after.second_seed != before.second_seed
+  relay.apply(patch.bytes)
+  expect relay.lookup(0) == 1 and relay.lookup(twin) == collector
+}
+
+test "a directory grows from nothing, and its patches stay small" {
+  var directory = Directory.new(Settings { collector_bits: 13, generation: 1, capacity: 0 })
+  var relay = Relay.new(directory.snapshot()), rebuilds = 0, group_bytes = 0
+  for n in 0..5000 {
+    patch = directory.add(u64(n), u32(n))
+    relay.apply(patch.bytes)
+    if patch.is_rebuild { rebuilds += 1 } else { group_bytes += patch.bytes.size }
+  }
+
+  for n in 0..5000 { expect relay.lookup(u64(n)) == n }
+  expect 5000 <= directory.capacity < 5700
+  expect rebuilds < 70 and group_bytes < 40 * 5000
+}

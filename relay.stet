@@ -60,9 +60,18 @@ pub fn Relay.apply(edit self, patch: [u8]) fails Refusal {
   }
 
   message = wire.decode(patch) else fail :damaged
-  :group(group) = message.body else fail :wrong_kind
-  check_is_next(message.version, @version)
-  flip_group(edit @cells, group)
+  match message.body {
+    :snapshot(_) => fail :wrong_kind
+    :rebuild(image) => {
+      check_is_next(message.version, @version)
+      @cells.load(image)
+    }
+    :group(group) => {
+      check_is_next(message.version, @version)
+      flip_group(edit @cells, group)
+    }
+  }
+
   @version = message.version
 }
 

@@ -25,6 +25,23 @@ test "only the next patch is accepted" {
   }
 }
 
+test "a rebuild has to be in sequence too" {
+  settings = Settings { collector_bits: 8, generation: 7, capacity: 1 }
+  var directory = Directory.new(settings, [(5, 1)]), relay = Relay.new(directory.snapshot())
+  before = directory.reassign(5, 2)
+  rebuild = directory.add(6, 3)
+  after = directory.reassign(6, 4)
+  expect rebuild.is_rebuild
+  expect_refusal(edit relay, rebuild.bytes, :gap)
+  relay.apply(before.bytes)
+  expect_refusal(edit relay, after.bytes, :gap)
+  expect_refusal(edit relay, rebuild.bytes[..rebuild.bytes.size - 1], :damaged)
+  relay.apply(rebuild.bytes)
+  relay.apply(after.bytes)
+  expect_refusal(edit relay, rebuild.bytes, :stale)
+  expect relay.lookup(5) == 2 and relay.lookup(6) == 4
+}
+
 test "another generation's patch is refused, even if it has the next number" {
   var relay = Relay.new(new_directory().snapshot())
   var older = new_directory(6), newer = new_directory(8)

@@ -83,6 +83,13 @@ pub fn Cells.of(image: Image) -> Cells {
   Cells { layout: image.layout, width: image.width, bytes }
 }
 
+// Replaces both arrays. The old ones are freed first, since a relay may not have room for both.
+pub fn Cells.load(edit self, image: Image) {
+  smallest = Layout { ..image.layout, array_size: 1 }
+  self = Cells.of(Image { layout: smallest, width: 1, packed: [0] })
+  self = Cells.of(image)
+}
+
 pub fn Cells.image(self) -> Image {
   Image { layout: @layout, width: @width, packed: @bytes[..@bytes.size - padding] }
 }

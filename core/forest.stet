@@ -15,7 +15,8 @@ const no_edge: EdgeId = 0xffff_ffff
 // aren't stored, since hashing is cheaper than the memory that they'd take.
 data Edge { meter: Meter, next: [EdgeId; 2] }
 
-// The caller has to keep it free of cycles. The collectors are in the same order as the edges.
+// The collectors are in the same order as the edges. After inserting an edge that closes a cycle,
+// the caller has to relink the forest before it asks for another group.
 pub type Forest {
   layout: Layout,
   first_edges: List<EdgeId>,
@@ -26,21 +27,30 @@ pub type Forest {
 pub fn Forest.new(layout: Layout, meters: [Meter], take collectors: List<Collector>) -> Forest {
   require meters.size == collectors.size
 
-  first_edges = List.filled(layout.cell_count(), no_edge)
-  var forest = Forest { layout, first_edges, edges: [], collectors }
-  forest.edges.reserve_exact(meters.size)
-  for at, meter in meters {
-    if meters.get(at + lookahead) is some(later) {
-      (first, second) = layout.cells_of(later)
-      forest.first_edges.prefetch(first)
-      forest.first_edges.prefetch(second)
-    }
-
-    forest.push_edge(meter)
-  }
-
+  edges = meters.map(meter => Edge { meter, next: [no_edge; 2] })
+  var forest = Forest { layout, first_edges: [], edges, collectors }
+  forest.relink(layout)
   forest
 }
+
+// Moves every edge to the cells that a new layout gives it.
+pub fn Forest.relink(edit self, layout: Layout) {
+  @layout = layout
+  @first_edges.clear()
+  @first_edges.reserve_exact(layout.cell_count())
+  @first_edges.grow_by(layout.cell_count(), no_edge)
+  for id in 0..@edges.size {
+    if @edges.get(id + lookahead) is some(later) {
+      (first, second) = layout.cells_of(later.meter)
+      @first_edges.prefetch(first)
+      @first_edges.prefetch(second)
+    }
+
+    @link(u32(id))
+  }
+}
+
+pub fn Forest.meters(self) -> List<Meter> { @edges.map(edge => edge.meter) }
 
 pub fn Forest.size(self) -> Size { @edges.size }
 
@@ -60,11 +70,16 @@ pub fn Forest.set_collector(edit self, id: EdgeId, collector: Collector) {
   @collectors[id] = collector
 }
 
-inline fn Forest.push_edge(edit self, meter: Meter) {
-  id = u32(@edges.size)
-  (first, second) = @layout.cells_of(meter)
-  next = [replace(edit @first_edges[first], id), replace(edit @first_edges[second], id)]
-  @edges.push(Edge { meter, next })
+pub fn Forest.insert(edit self, meter: Meter, collector: Collector) {
+  @edges.push(Edge { meter, next: [no_edge; 2] })
+  @collectors.push(collector)
+  @link(u32(@edges.size - 1))
+}
+
+// Puts an edge at the front of both of its cells' lists.
+inline fn Forest.link(edit self, id: EdgeId) {
+  (first, second) = @layout.cells_of(@edges[id].meter)
+  @edges[id].next = [replace(edit @first_edges[first], id), replace(edit @first_edges[second], id)]
 }
 
 // A cell that a walk has reached, and the edge that led to it.

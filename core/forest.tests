@@ -38,3 +38,13 @@ test "meters, groups and cycles agree with a plain version" (first_seed: u64, se
   meters = meters_without_cycle(layout)
   expect_to_hold(Forest.new(layout, meters, meters.map(meter => u32(meter + 100))), meters)
 }
+
+test "inserting and relinking give the same graph" (first_seed: u64, second_seed: u64) {
+  layout = Layout { array_size: 24, first_seed, second_seed }
+  meters = meters_without_cycle(layout)
+  start = if each(true, false) { layout } else { Layout { ..layout, array_size: 3 } }
+  var forest = Forest.new(start, [], [])
+  for meter in meters { forest.insert(meter, u32(meter + 100)) }
+  if start != layout { forest.relink(layout) }
+  expect_to_hold(forest, meters)
+}

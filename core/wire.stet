@@ -1,12 +1,12 @@
 // The messages that headquarters sends to relays. All numbers are little-endian.
 //
-//   1 byte    the kind: 'S' for a snapshot, or 'G' for a patch to one group of cells
+//   1 byte    the kind: 'S' for a snapshot, 'R' for a rebuild's patch, or 'G' for one group's patch
 //   8 bytes   the generation
 //   8 bytes   the sequence number
 //   the body
 //   4 bytes   the CRC-32C of all the bytes before it
 //
-// A snapshot's body is an image of both arrays:
+// The body of a snapshot or a rebuild is an image of both arrays:
 //
 //   1 byte    the bits in a cell, from 1 to 32
 //   4 bytes   the cells in each array, from 1 to 2^31 - 1
@@ -44,12 +44,20 @@ pub fn Group.cell(self, at: Int) -> Cell {
   @numbers.load_le32(4 * at)
 }
 
-pub type Body = snapshot(Image) | group(Group)
+pub type Body = snapshot(Image) | rebuild(Image) | group(Group)
 
 pub data Message { version: Version, body: Body }
 
 pub fn encode_snapshot(version: Version, image: Image) -> List<u8> {
-  var bytes = begin('S', version, image_header_size + image.packed.size)
+  encode_image('S', version, image)
+}
+
+pub fn encode_rebuild(version: Version, image: Image) -> List<u8> {
+  encode_image('R', version, image)
+}
+
+fn encode_image(kind: u8, version: Version, image: Image) -> List<u8> {
+  var bytes = begin(kind, version, image_header_size + image.packed.size)
   bytes.push(u8(image.width))
   bytes.put_le32(u32(image.layout.array_size))
   bytes.put_le64(image.layout.first_seed)
@@ -90,6 +98,7 @@ pub fn decode(bytes: [u8]) -> Message? {
 
   body: Body = match bytes[0] {
     'S' => :snapshot(try decode_image(bytes[header_size..end]))
+    'R' => :rebuild(try decode_image(bytes[header_size..end]))
     'G' => :group(try decode_group(bytes[header_size..end]))
     else => return none
   }

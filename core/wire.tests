@@ -22,6 +22,13 @@ test "a snapshot, worked by hand" {
   expect decode(bytes) == Message { version, body: :snapshot(image) }
 }
 
+test "a rebuild differs from a snapshot only in its kind" {
+  image = Image { layout, width: 3, packed: [0x0e, 0x0f] }
+  bytes = encode_rebuild(version, image)
+  expect bytes == with_byte(sample_snapshot(), 0, 'R')
+  expect decode(bytes) == Message { version, body: :rebuild(image) }
+}
+
 test "an impossible image is refused, even with a good checksum" {
   bytes = sample_snapshot()
   expect decode(with_byte(bytes, 0, 'X')) is none
