@@ -9,7 +9,7 @@ pub module
 import ./core/cells { ArraySize, Cell, Cells, fits }
 import ./core/forest { Forest, Walks }
 import ./core/peeling
-import ./core/wire
+import ./core/wire { Header }
 import ./relay
 
 pub type Width = cells.Width
@@ -56,7 +56,7 @@ Error is Shown {
 }
 
 // One change, for every relay to apply. Only the bytes need to be sent. A rebuild's patch is as
-// large as a snapshot, and any other is typically under 40 bytes.
+// large as a snapshot, and any other is typically about 40 bytes.
 pub data Patch { version: Version, is_rebuild: Bool, bytes: List<u8> }
 
 pub type Directory {
@@ -64,6 +64,7 @@ pub type Directory {
   cells: Cells,
   walks: Walks,
   seed_state: u64,
+  history: u32,
   pub readonly capacity: Capacity,
   pub readonly version: Version,
 }
@@ -83,13 +84,17 @@ pub fn Directory.new(settings: Settings, assignments: [(Meter, Collector)] = [])
     fail :already_registered(e.meter)
   }
 
+  // The history starts from the arrays' contents, to tell apart two that reuse a generation.
+  version = Version { generation: settings.generation, sequence: 0 }
+  history = wire.checksum_of(wire.encode_snapshot(Header { version, history: 0 }, solved.image()))
   Directory {
     forest: Forest.new(solved.layout, meters, collectors),
     cells: solved,
     walks: Walks.new(),
     seed_state,
+    history,
     capacity,
-    version: Version { generation: settings.generation, sequence: 0 },
+    version,
   }
 }
 
@@ -127,14 +132,14 @@ pub fn Directory.reassign(edit self, meter: Meter, collector: Collector) -> Patc
 }
 
 // Returns the message that starts a relay at the directory's current version.
-pub fn Directory.snapshot(self) -> List<u8> { wire.encode_snapshot(@version, @cells.image()) }
+pub fn Directory.snapshot(self) -> List<u8> {
+  wire.encode_snapshot(Header { version: @version, history: @history }, @cells.image())
+}
 
 fn Directory.flip_group(edit self, group: [Cell], difference: u32) -> Patch {
   changed = if difference == 0 { group[..0] } else { group }
   for cell in changed { @cells.flip(cell, difference) }
-  @version.sequence += 1
-  bytes = wire.encode_group(@version, difference, changed)
-  Patch { version: @version, is_rebuild: false, bytes }
+  @emit(wire.encode_group(@next_header(), difference, changed), is_rebuild: false)
 }
 
 fn Directory.rebuild(edit self, capacity: Capacity) -> Patch {
@@ -147,12 +152,18 @@ fn Directory.rebuild(edit self, capacity: Capacity) -> Patch {
 
   @forest.relink(@cells.layout)
   @capacity = capacity
-  @version.sequence += 1
-  Patch {
-    version: @version,
-    is_rebuild: true,
-    bytes: wire.encode_rebuild(@version, @cells.image()),
-  }
+  @emit(wire.encode_rebuild(@next_header(), @cells.image()), is_rebuild: true)
+}
+
+fn Directory.next_header(self) -> Header {
+  Header { version: Version { ..@version, sequence: @version.sequence + 1 }, history: @history }
+}
+
+// Moves the directory on to the state that a relay will be in after this patch.
+fn Directory.emit(edit self, take bytes: List<u8>, is_rebuild: Bool) -> Patch {
+  @version = @next_header().version
+  @history = wire.checksum_of(bytes)
+  Patch { version: @version, is_rebuild, bytes }
 }
 
 fn check_collector(collector: Collector, width: Width) fails Error {

@@ -6,7 +6,7 @@ pub module
 must not panic
 
 import ./core/cells { Cells, Collector, Meter, fits }
-import ./core/wire { Group }
+import ./core/wire { Group, Header }
 
 pub type Version = wire.Version
 
@@ -16,6 +16,7 @@ pub type Refusal =
   | wrong_kind  // It's a snapshot where a patch was needed, or the other way around.
   | stale       // The relay is already past it. Drop it.
   | gap         // The relay has missed something before it. Ask for that, or for a snapshot.
+  | diverged    // It has the next number, but follows other patches. Ask for a snapshot.
 
 Refusal is Shown {
   fn text(self) -> Text {
@@ -24,17 +25,18 @@ Refusal is Shown {
       :wrong_kind => "a snapshot and a patch have been mixed up"
       :stale => "the relay is already past this message"
       :gap => "the relay has missed an earlier message"
+      :diverged => "the patch is for a directory with a different history"
     }
   }
 }
 
-pub type Relay { cells: Cells, pub readonly version: Version }
+pub type Relay { cells: Cells, pub readonly version: Version, history: u32 }
 
 // Starts a relay from the bytes of Directory.snapshot.
 pub fn Relay.new(snapshot: [u8]) -> Relay fails Refusal {
   message = wire.decode(snapshot) else fail :damaged
   :snapshot(image) = message.body else fail :wrong_kind
-  Relay { cells: Cells.of(image), version: message.version }
+  Relay { cells: Cells.of(image), version: message.header.version, history: message.header.history }
 }
 
 // Returns a registered meter's collector. A relay can't tell which meters are registered, so for
@@ -63,16 +65,24 @@ pub fn Relay.apply(edit self, patch: [u8]) fails Refusal {
   match message.body {
     :snapshot(_) => fail :wrong_kind
     :rebuild(image) => {
-      check_is_next(message.version, @version)
+      @check_follows(message.header)
       @cells.load(image)
     }
     :group(group) => {
-      check_is_next(message.version, @version)
+      @check_follows(message.header)
       flip_group(edit @cells, group)
     }
   }
 
-  @version = message.version
+  @version = message.header.version
+  @history = wire.checksum_of(patch)
+}
+
+// Two directories can give out the same version, if one is a copy or a generation was used twice.
+// Then only the history keeps one's patch from scrambling the other's cells.
+fn Relay.check_follows(self, header: Header) fails Refusal {
+  check_is_next(header.version, @version)
+  if header.history != @history { fail :diverged }
 }
 
 fn check_is_next(offered: Version, current: Version) fails Refusal {

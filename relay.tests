@@ -49,6 +49,22 @@ test "another generation's patch is refused, even if it has the next number" {
   expect_refusal(edit relay, newer.reassign(5, 3).bytes, :gap)
 }
 
+test "a patch from a directory that reused the generation is refused" {
+  var relay = Relay.new(new_directory().snapshot())
+  var other = Directory.new(Settings { collector_bits: 8, generation: 7 }, [(5, 9)])
+  expect_refusal(edit relay, other.reassign(5, 3).bytes, :diverged)
+}
+
+test "a patch from a copy that went its own way is refused" {
+  var directory = new_directory(), fork = copy directory, relay = Relay.new(directory.snapshot())
+  relay.apply(directory.reassign(5, 3).bytes)
+  _ = fork.reassign(5, 4)
+  for _ in 0..3 {
+    expect_refusal(edit relay, fork.reassign(6, 1).bytes, :diverged)
+    relay.apply(directory.reassign(6, 1).bytes)
+  }
+}
+
 test "sequence numbers don't wrap around" {
   last = Version { generation: 7, sequence: u64.max_value() }
   expect check_is_next(Version { ..last, sequence: 0 }, last) fails :stale
@@ -71,7 +87,7 @@ test "a patch that's cut short, is too long or has a flipped bit is refused" {
 
 test "a patch that doesn't fit the arrays is refused, even with a good checksum" {
   var relay = Relay.new(new_directory().snapshot())
-  next = Version { generation: 7, sequence: 1 }
+  next = Header { version: Version { generation: 7, sequence: 1 }, history: relay.history }
   end = u32(relay.cells.layout.cell_count())
   expect_refusal(edit relay, wire.encode_group(next, 1, [0, end]), :damaged)
   expect_refusal(edit relay, wire.encode_group(next, 256, [0]), :damaged)

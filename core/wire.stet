@@ -3,8 +3,12 @@
 //   1 byte    the kind: 'S' for a snapshot, 'R' for a rebuild's patch, or 'G' for one group's patch
 //   8 bytes   the generation
 //   8 bytes   the sequence number
+//   4 bytes   the history
 //   the body
 //   4 bytes   the CRC-32C of all the bytes before it
+//
+// The history identifies all that led to a state. In a patch, it's that of the state that the patch
+// applies to, and the patch's checksum is the next one.
 //
 // The body of a snapshot or a rebuild is an image of both arrays:
 //
@@ -23,7 +27,7 @@ must not panic
 import crc
 import ./cells { ArraySize, Cell, Image, Layout, Width, packed_size }
 
-const header_size = 17
+const header_size = 21
 const image_header_size = 21
 const checksum_size = 4
 
@@ -46,18 +50,18 @@ pub fn Group.cell(self, at: Int) -> Cell {
 
 pub type Body = snapshot(Image) | rebuild(Image) | group(Group)
 
-pub data Message { version: Version, body: Body }
+pub data Header { version: Version, history: u32 }
 
-pub fn encode_snapshot(version: Version, image: Image) -> List<u8> {
-  encode_image('S', version, image)
+pub data Message { header: Header, body: Body }
+
+pub fn encode_snapshot(header: Header, image: Image) -> List<u8> {
+  encode_image('S', header, image)
 }
 
-pub fn encode_rebuild(version: Version, image: Image) -> List<u8> {
-  encode_image('R', version, image)
-}
+pub fn encode_rebuild(header: Header, image: Image) -> List<u8> { encode_image('R', header, image) }
 
-fn encode_image(kind: u8, version: Version, image: Image) -> List<u8> {
-  var bytes = begin(kind, version, image_header_size + image.packed.size)
+fn encode_image(kind: u8, header: Header, image: Image) -> List<u8> {
+  var bytes = begin(kind, header, image_header_size + image.packed.size)
   bytes.push(u8(image.width))
   bytes.put_le32(u32(image.layout.array_size))
   bytes.put_le64(image.layout.first_seed)
@@ -66,21 +70,22 @@ fn encode_image(kind: u8, version: Version, image: Image) -> List<u8> {
   seal(bytes)
 }
 
-pub fn encode_group(version: Version, difference: u32, group: [Cell]) -> List<u8> {
-  var bytes = begin('G', version, 4 + 4 * group.size)
+pub fn encode_group(header: Header, difference: u32, group: [Cell]) -> List<u8> {
+  var bytes = begin('G', header, 4 + 4 * group.size)
   bytes.put_le32(difference)
   bytes.put_le32s(group, cell => cell)
   seal(bytes)
 }
 
-fn begin(kind: u8, version: Version, body_size: Int) -> List<u8> {
+fn begin(kind: u8, header: Header, body_size: Int) -> List<u8> {
   require 0 <= body_size < 1 << 60
 
   var bytes = List<u8>()
   bytes.reserve_exact(header_size + body_size + checksum_size)
   bytes.push(kind)
-  bytes.put_le64(version.generation)
-  bytes.put_le64(version.sequence)
+  bytes.put_le64(header.version.generation)
+  bytes.put_le64(header.version.sequence)
+  bytes.put_le32(header.history)
   bytes
 }
 
@@ -90,11 +95,17 @@ fn seal(take bytes: List<u8>) -> List<u8> {
   sealed
 }
 
+pub fn checksum_of(message: [u8]) -> u32 {
+  require message.size >= checksum_size
+
+  message.load_le32(message.size - checksum_size)
+}
+
 // Returns none unless the bytes are exactly one whole, undamaged message.
 pub fn decode(bytes: [u8]) -> Message? {
   if bytes.size < header_size + checksum_size { return none }
   end = bytes.size - checksum_size
-  if bytes.load_le32(end) != crc.crc32c(0, bytes[..end]) { return none }
+  if checksum_of(bytes) != crc.crc32c(0, bytes[..end]) { return none }
 
   body: Body = match bytes[0] {
     'S' => :snapshot(try decode_image(bytes[header_size..end]))
@@ -104,7 +115,7 @@ pub fn decode(bytes: [u8]) -> Message? {
   }
 
   version = Version { generation: bytes.load_le64(1), sequence: bytes.load_le64(9) }
-  Message { version, body }
+  Message { header: Header { version, history: bytes.load_le32(17) }, body }
 }
 
 fn decode_image(body: [u8]) -> Image? {

@@ -1,8 +1,8 @@
-const version = Version { generation: 0x0102, sequence: 3 }
+const header = Header { version: Version { generation: 0x0102, sequence: 3 }, history: 9 }
 const layout = Layout { array_size: 2, first_seed: 4, second_seed: 5 }
 
 fn sample_snapshot() -> List<u8> {
-  encode_snapshot(version, Image { layout, width: 3, packed: [0x0e, 0x0f] })
+  encode_snapshot(header, Image { layout, width: 3, packed: [0x0e, 0x0f] })
 }
 
 // Returns the message with one byte replaced, and a checksum that's right for the result.
@@ -14,43 +14,43 @@ fn with_byte(message: [u8], at: Int, byte: u8) -> List<u8> {
 
 test "a snapshot, worked by hand" {
   bytes = sample_snapshot()
-  expect bytes[..17] == ['S', 2, 1, 0, 0, 0, 0, 0, 0, 3, 0, 0, 0, 0, 0, 0, 0]
-  expect bytes[17..40] == [3, 2, 0, 0, 0, 4, 0, 0, 0, 0, 0, 0, 0, 5, 0, 0, 0, 0, 0, 0, 0, 14, 15]
-  expect bytes[40..] == crc.crc32c(0, bytes[..40]).le_bytes()
+  expect bytes[..21] == ['S', 2, 1, 0, 0, 0, 0, 0, 0, 3, 0, 0, 0, 0, 0, 0, 0, 9, 0, 0, 0]
+  expect bytes[21..44] == [3, 2, 0, 0, 0, 4, 0, 0, 0, 0, 0, 0, 0, 5, 0, 0, 0, 0, 0, 0, 0, 14, 15]
+  expect bytes[44..] == crc.crc32c(0, bytes[..44]).le_bytes()
 
   image = Image { layout, width: 3, packed: [0x0e, 0x0f] }
-  expect decode(bytes) == Message { version, body: :snapshot(image) }
+  expect decode(bytes) == Message { header, body: :snapshot(image) }
 }
 
 test "a rebuild differs from a snapshot only in its kind" {
   image = Image { layout, width: 3, packed: [0x0e, 0x0f] }
-  bytes = encode_rebuild(version, image)
+  bytes = encode_rebuild(header, image)
   expect bytes == with_byte(sample_snapshot(), 0, 'R')
-  expect decode(bytes) == Message { version, body: :rebuild(image) }
+  expect decode(bytes) == Message { header, body: :rebuild(image) }
 }
 
 test "an impossible image is refused, even with a good checksum" {
   bytes = sample_snapshot()
   expect decode(with_byte(bytes, 0, 'X')) is none
-  for width in [0, 2, 5, 33] { expect decode(with_byte(bytes, 17, u8(width))) is none }
-  for array_size in [0, 1, 3] { expect decode(with_byte(bytes, 18, u8(array_size))) is none }
-  expect decode(with_byte(bytes, 21, 0x80)) is none
-  for size in 0..40 { expect decode(seal(copy bytes[..size])) is none }
+  for width in [0, 2, 5, 33] { expect decode(with_byte(bytes, 21, u8(width))) is none }
+  for array_size in [0, 1, 3] { expect decode(with_byte(bytes, 22, u8(array_size))) is none }
+  expect decode(with_byte(bytes, 25, 0x80)) is none
+  for size in 0..44 { expect decode(seal(copy bytes[..size])) is none }
 }
 
 test "a group's patch, worked by hand" {
-  bytes = encode_group(version, 6, [1, 0x0203])
-  expect bytes[..17] == ['G', 2, 1, 0, 0, 0, 0, 0, 0, 3, 0, 0, 0, 0, 0, 0, 0]
-  expect bytes[17..29] == [6, 0, 0, 0, 1, 0, 0, 0, 3, 2, 0, 0]
-  expect bytes[29..] == crc.crc32c(0, bytes[..29]).le_bytes()
+  bytes = encode_group(header, 6, [1, 0x0203])
+  expect bytes[..21] == ['G', 2, 1, 0, 0, 0, 0, 0, 0, 3, 0, 0, 0, 0, 0, 0, 0, 9, 0, 0, 0]
+  expect bytes[21..33] == [6, 0, 0, 0, 1, 0, 0, 0, 3, 2, 0, 0]
+  expect bytes[33..] == crc.crc32c(0, bytes[..33]).le_bytes()
 
   :group(group) = decode(bytes)?.body else panic("it's a group")
   expect group.difference == 6 and group.size() == 2 and group.cell(1) == 0x0203
 }
 
 test "a group that ends inside a number is refused, even with a good checksum" {
-  bytes = encode_group(version, 6, [1, 2])
-  for size in 0..=29 {
-    expect (decode(seal(copy bytes[..size])) is not none) == [21, 25, 29].has(size)
+  bytes = encode_group(header, 6, [1, 2])
+  for size in 0..=33 {
+    expect (decode(seal(copy bytes[..size])) is not none) == [25, 29, 33].has(size)
   }
 }
