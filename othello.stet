@@ -131,7 +131,7 @@ pub fn Directory.reassign(edit self, meter: Meter, collector: Collector) -> Patc
   @flip_group(group, @cells.lookup(meter) ^ collector)
 }
 
-// Returns the message that starts a relay at the directory's current version.
+// Returns the message that starts a relay at the current version, or lets one catch up to it.
 pub fn Directory.snapshot(self) -> List<u8> {
   wire.encode_snapshot(Header { version: @version, history: @history }, @cells.image())
 }

@@ -78,6 +78,20 @@ pub fn Relay.apply(edit self, patch: [u8]) fails Refusal {
   @history = wire.checksum_of(patch)
 }
 
+// Jumps to a snapshot, after patches were lost or headquarters made a new directory. One that's
+// older than the relay is refused, so a late message can't undo newer changes.
+pub fn Relay.catch_up(edit self, snapshot: [u8]) fails Refusal {
+  claim if fails { identical(self, old self) }
+  claim @version >= old @version
+
+  message = wire.decode(snapshot) else fail :damaged
+  :snapshot(image) = message.body else fail :wrong_kind
+  if message.header.version < @version { fail :stale }
+  @cells.load(image)
+  @version = message.header.version
+  @history = message.header.history
+}
+
 // Two directories can give out the same version, if one is a copy or a generation was used twice.
 // Then only the history keeps one's patch from scrambling the other's cells.
 fn Relay.check_follows(self, header: Header) fails Refusal {

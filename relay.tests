@@ -99,3 +99,38 @@ test "a snapshot isn't a patch, and a patch isn't a snapshot" {
   expect Relay.new(directory.reassign(5, 3).bytes) fails :wrong_kind
   expect_refusal(edit relay, directory.snapshot(), :wrong_kind)
 }
+
+test "a relay that missed patches catches up, and can't be taken back" {
+  var directory = new_directory(), relay = Relay.new(directory.snapshot())
+  early = directory.snapshot()
+  missed = directory.add(8, 3).bytes
+  expect relay.catch_up(missed) fails :wrong_kind
+  expect relay.catch_up(directory.snapshot()[1..]) fails :damaged
+  relay.catch_up(directory.snapshot())
+  expect relay.catch_up(early) fails :stale
+  expect_refusal(edit relay, missed, :stale)
+
+  relay.apply(directory.reassign(5, 4).bytes)
+  expect relay.lookup(5) == 4 and relay.lookup(6) == 2 and relay.lookup(8) == 3
+}
+
+test "a relay moves to a restarted headquarters, whose sequence starts again" {
+  var directory = new_directory(), relay = Relay.new(directory.snapshot())
+  for _ in 0..5 { relay.apply(directory.reassign(5, 3).bytes) }
+
+  var restarted = Directory.new(Settings { collector_bits: 20, generation: 8 }, [(5, 3), (6, 2)])
+  expect_refusal(edit relay, restarted.reassign(5, 70_000).bytes, :gap)
+  relay.catch_up(restarted.snapshot())
+  expect relay.catch_up(directory.snapshot()) fails :stale
+  relay.apply(restarted.reassign(6, 80_000).bytes)
+  expect relay.lookup(5) == 70_000 and relay.lookup(6) == 80_000
+}
+
+test "a snapshot with the relay's own version mends a divergence" {
+  var directory = new_directory(), fork = copy directory, relay = Relay.new(directory.snapshot())
+  relay.apply(fork.reassign(5, 3).bytes)
+  _ = directory.reassign(5, 4)
+  relay.catch_up(directory.snapshot())
+  relay.apply(directory.reassign(6, 1).bytes)
+  expect relay.lookup(5) == 4 and relay.lookup(6) == 1
+}
