@@ -131,6 +131,11 @@ pub fn Directory.reassign(edit self, meter: Meter, collector: Collector) -> Patc
   @flip_group(group, @cells.lookup(meter) ^ collector)
 }
 
+// Retires a meter, which makes room for another. No cell changes, so there's no patch.
+pub fn Directory.remove(edit self, meter: Meter) fails Error {
+  @forest.remove(@forest.find(meter) else fail :not_registered(meter))
+}
+
 // Returns the message that starts a relay at the current version, or lets one catch up to it.
 pub fn Directory.snapshot(self) -> List<u8> {
   wire.encode_snapshot(Header { version: @version, history: @history }, @cells.image())

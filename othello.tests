@@ -100,3 +100,13 @@ test "a directory grows from nothing, and its patches stay small" {
   expect 5000 <= directory.capacity < 5700
   expect rebuilds < 70 and group_bytes < 40 * 5000
 }
+
+test "a removed meter is forgotten, and can be added again" {
+  var directory = Directory.new(settings, [(5, 1), (6, 2)]), relay = Relay.new(directory.snapshot())
+  directory.remove(5)
+  expect directory.remove(5) fails :not_registered(5)
+  expect directory.reassign(5, 3) fails :not_registered(5)
+  expect directory.size() == 1 and directory.lookup(5) is none and directory.lookup(6) == 2
+  relay.apply(directory.add(5, 3).bytes)
+  expect relay.lookup(5) == 3 and relay.lookup(6) == 2
+}

@@ -76,10 +76,34 @@ pub fn Forest.insert(edit self, meter: Meter, collector: Collector) {
   @link(u32(@edges.size - 1))
 }
 
+// Moves the last edge into the gap, which changes that one's id.
+pub fn Forest.remove(edit self, id: EdgeId) {
+  last = u32(@edges.size - 1)
+  @unlink(id)
+  if id != last { @unlink(last) }
+  @edges.swap_remove(id)
+  @collectors.swap_remove(id)
+  if id != last { @link(id) }
+}
+
 // Puts an edge at the front of both of its cells' lists.
 inline fn Forest.link(edit self, id: EdgeId) {
   (first, second) = @layout.cells_of(@edges[id].meter)
   @edges[id].next = [replace(edit @first_edges[first], id), replace(edit @first_edges[second], id)]
+}
+
+fn Forest.unlink(edit self, id: EdgeId) {
+  edge = @edges[id]
+  (first, second) = @layout.cells_of(edge.meter)
+  for side, cell in [first, second] {
+    var before = @first_edges[cell]
+    if before == id {
+      @first_edges[cell] = edge.next[side]
+    } else {
+      while @edges[before].next[side] != id { before = @edges[before].next[side] }
+      @edges[before].next[side] = edge.next[side]
+    }
+  }
 }
 
 // A cell that a walk has reached, and the edge that led to it.

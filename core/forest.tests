@@ -48,3 +48,16 @@ test "inserting and relinking give the same graph" (first_seed: u64, second_seed
   if start != layout { forest.relink(layout) }
   expect_to_hold(forest, meters)
 }
+
+test "removing meters leaves the rest of the graph" (first_seed: u64, removals: List<u8>) {
+  layout = Layout { array_size: 24, first_seed, second_seed: 1 }
+  var meters = meters_without_cycle(layout)
+  var forest = Forest.new(layout, meters, meters.map(meter => u32(meter + 100)))
+  for removal in removals {
+    meter = u64(removal % 40)
+    if forest.find(meter) is some(id) { forest.remove(id) }
+    meters.retain(other => other != meter)
+  }
+
+  expect_to_hold(forest, meters)
+}
