@@ -109,6 +109,11 @@ pub fn Directory.lookup(self, meter: Meter) -> Collector? {
 // Registers a meter. If that would close a cycle, or there's no room for it, the directory is
 // rebuilt with new seeds.
 pub fn Directory.add(edit self, meter: Meter, collector: Collector) -> Patch fails Error {
+  claim if fails { identical(self, old self) }
+  claim if succeeds {
+    result.version == @version and @version.sequence == old @version.sequence + 1
+  }
+
   check_collector(collector, @cells.width)
   if @forest.find(meter) is not none { fail :already_registered(meter) }
   capacity = capacity_for(@size() + 1, @capacity)
@@ -124,6 +129,11 @@ pub fn Directory.add(edit self, meter: Meter, collector: Collector) -> Patch fai
 
 // Moves a registered meter to a collector. This never needs a rebuild.
 pub fn Directory.reassign(edit self, meter: Meter, collector: Collector) -> Patch fails Error {
+  claim if fails { identical(self, old self) }
+  claim if succeeds {
+    result.version == @version and @version.sequence == old @version.sequence + 1
+  }
+
   check_collector(collector, @cells.width)
   edge = @forest.find(meter) else fail :not_registered(meter)
   group = @forest.smaller_group(meter, edge, edit @walks) else panic("the graph has no cycle")
@@ -133,6 +143,9 @@ pub fn Directory.reassign(edit self, meter: Meter, collector: Collector) -> Patc
 
 // Retires a meter, which makes room for another. No cell changes, so there's no patch.
 pub fn Directory.remove(edit self, meter: Meter) fails Error {
+  claim if fails { identical(self, old self) }
+  claim identical(@cells, old @cells) and @version == old @version
+
   @forest.remove(@forest.find(meter) else fail :not_registered(meter))
 }
 

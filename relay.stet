@@ -43,6 +43,7 @@ pub fn Relay.new(snapshot: [u8]) -> Relay fails Refusal {
 // any other it returns an arbitrary number that fits in the directory's collector_bits.
 pub fn Relay.lookup(self, meter: Meter) -> Collector {
   claim never allocates
+  claim fits(result, @cells.width)
 
   @cells.lookup(meter)
 }
