@@ -5,6 +5,7 @@ test "a relay resolves the meters that a directory starts with" (owners: Map<Met
   relay = Relay.new(directory.snapshot())
   expect relay.version == Version { generation: 1, sequence: 0 }
   for meter, owner in owners { expect relay.lookup(meter) == owner }
+  expect relay.lookup_all(owners.keys()) == owners.values().map(owner => u32(owner))
 }
 
 test "a directory can't start with a repeated meter or too large a collector" {

@@ -48,6 +48,14 @@ pub fn Relay.lookup(self, meter: Meter) -> Collector {
   @cells.lookup(meter)
 }
 
+// Returns each meter's collector. Once the arrays outgrow the processor's cache, this is several
+// times as fast as a lookup for each.
+pub fn Relay.lookup_all(self, meters: [Meter]) -> List<Collector> {
+  var collectors = List.filled(meters.size, u32(0))
+  @cells.lookup_all(meters, edit collectors)
+  collectors
+}
+
 // Applies the whole of a patch if it's the next one, and otherwise none of it.
 pub fn Relay.apply(edit self, patch: [u8]) fails Refusal {
   claim if fails { identical(self, old self) }

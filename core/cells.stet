@@ -20,6 +20,8 @@ pub type ArraySize = Int where 1 <= it < 1 << 31
 // With these spare bytes at the end, even the last cell can be read with a single 64-bit load.
 const padding = 7
 
+const batch_size = 64
+
 // Decides which two cells belong to each meter.
 pub data Layout { array_size: ArraySize, first_seed: u64, second_seed: u64 }
 
@@ -97,6 +99,35 @@ pub fn Cells.image(self) -> Image {
 pub inline fn Cells.lookup(self, meter: Meter) -> Collector {
   (first, second) = @layout.cells_of(meter)
   @get(first) ^ @get(second)
+}
+
+pub fn Cells.lookup_all(self, meters: [Meter], edit collectors: [Collector]) {
+  require collectors.size == meters.size
+
+  for start in 0..meters.size by batch_size {
+    end = min(start + batch_size, meters.size)
+    @lookup_batch(meters[start..end], edit collectors[start..end])
+  }
+}
+
+// Asks for all of the cells' memory before it reads any, so that the cache misses overlap.
+fn Cells.lookup_batch(self, meters: [Meter], edit collectors: [Collector]) {
+  require collectors.size == meters.size, meters.size <= batch_size
+
+  var firsts = [u32(0); batch_size], seconds = [u32(0); batch_size]
+  for at, meter in meters {
+    invariant every k in 0..at {
+      firsts[k] < @layout.cell_count() and seconds[k] < @layout.cell_count()
+    }
+
+    (first, second) = @layout.cells_of(meter)
+    @bytes.prefetch(Int(first) * @width / 8)
+    @bytes.prefetch(Int(second) * @width / 8)
+    firsts[at] = first
+    seconds[at] = second
+  }
+
+  for at in 0..meters.size { collectors[at] = @get(firsts[at]) ^ @get(seconds[at]) }
 }
 
 pub inline fn Cells.get(self, cell: Cell) -> u32 {

@@ -55,3 +55,12 @@ test "a lookup is the XOR of the meter's two cells" (meter: Meter) {
   (first, second) = cells.layout.cells_of(meter)
   expect cells.lookup(meter) == first ^ second
 }
+
+test "a batch of lookups agrees with one at a time" {
+  var rng = random.new(2)
+  cells = Cells.filled_by(layout_of(100), 13, _ => u32(rng.below(1 << 13)))
+  meters = List.filled_by(each(0, 1, 63, 64, 65, 128, 200), _ => rng.next())
+  var collectors = List.filled(meters.size, u32(0))
+  cells.lookup_all(meters, edit collectors)
+  expect collectors == meters.map(meter => cells.lookup(meter))
+}
