@@ -12,3 +12,12 @@
 5. Adding or reassigning a meter changes just one connected group of cells, unless there has to be a rebuild.
 6. The graph never has a cycle. An addition that would close one rebuilds it with new seeds, and no meter is lost.
 7. A change that headquarters refuses leaves the directory as it was.
+
+## Other rules
+- A change flips the smaller of the two groups beside the meter. One that leaves every cell as it was still has a patch and a sequence number.
+- A rebuild's patch has to be in sequence like any other. Only a snapshot can skip ahead.
+- Adding a meter that's already registered is refused, even with the same collector, and so is listing one twice at the start.
+- A directory starts with room for an eighth more meters than it has, plus 16, unless `Settings.capacity` gives enough. When it's full, it grows by the same rule. It never shrinks, and holds at most 2^30 meters, since cells are numbered in 32 bits.
+- `collector_bits` is fixed for a directory's life. To change it, make a new directory with a higher generation.
+- Headquarters saves nothing. After a restart, it makes a new directory from its own records, and relays need a snapshot of that. If its generation isn't higher, relays that are further on refuse its messages as stale, and have to be started again with `Relay.new`.
+- The seeds follow from the generation, so the same calls give the same messages. They aren't secret, and someone who can choose meter numbers can force rebuilds.

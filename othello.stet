@@ -56,7 +56,7 @@ Error is Shown {
 }
 
 // One change, for every relay to apply. Only the bytes need to be sent. A rebuild's patch is as
-// large as a snapshot, and any other is typically about 40 bytes.
+// large as a snapshot, and any other is about 35 bytes on average.
 pub data Patch { version: Version, is_rebuild: Bool, bytes: List<u8> }
 
 pub type Directory {
