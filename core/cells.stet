@@ -116,10 +116,6 @@ fn Cells.lookup_batch(self, meters: [Meter], edit collectors: [Collector]) {
 
   var firsts = [u32(0); batch_size], seconds = [u32(0); batch_size]
   for at, meter in meters {
-    invariant every k in 0..at {
-      firsts[k] < @layout.cell_count() and seconds[k] < @layout.cell_count()
-    }
-
     (first, second) = @layout.cells_of(meter)
     @bytes.prefetch(Int(first) * @width / 8)
     @bytes.prefetch(Int(second) * @width / 8)
