@@ -1,3 +1,5 @@
+import random
+
 const settings = Settings { collector_bits: 8, generation: 1 }
 
 test "a relay resolves the meters that a directory starts with" (owners: Map<Meter, u8>) {
@@ -110,4 +112,73 @@ test "a removed meter is forgotten, and can be added again" {
   expect directory.size() == 1 and directory.lookup(5) is none and directory.lookup(6) == 2
   relay.apply(directory.add(5, 3).bytes)
   expect relay.lookup(5) == 3 and relay.lookup(6) == 2
+}
+
+test "patches carry collectors of every width" {
+  width = each(1..=32)
+  largest = u32((1 << width) - 1)
+  var rng = random.new(1), owners = List.filled_by(40, _ => u32(rng.below(1 << width)))
+  var directory = Directory.new(Settings { collector_bits: width, generation: 1 })
+  var relay = Relay.new(directory.snapshot())
+  for n, owner in owners { relay.apply(directory.add(u64(n), owner).bytes) }
+  for n in 0..owners.size {
+    owners[n] ^= largest
+    relay.apply(directory.reassign(u64(n), owners[n]).bytes)
+    for meter, owner in owners { expect relay.lookup(u64(meter)) == owner }
+  }
+}
+
+test "a relay follows versions that need all 64 bits" {
+  start = each(u64(0xffff_fffe), 0x7fff_ffff_ffff_fffe, u64.max_value() - 3)
+  var directory = Directory.new(Settings { ..settings, generation: start, capacity: 1 }, [(5, 1)])
+  directory.version.sequence = start
+  var relay = Relay.new(directory.snapshot())
+  for patch in [directory.reassign(5, 2), directory.add(6, 3), directory.reassign(6, 4)] {
+    relay.apply(patch.bytes)
+    expect relay.version == patch.version
+  }
+
+  expect relay.version == Version { generation: start, sequence: start + 3 }
+  expect relay.lookup(5) == 2 and relay.lookup(6) == 4
+}
+
+// Returns meters whose edges make one path, in order along it.
+fn path_of(layout: cells.Layout, length: Int) -> List<Meter> {
+  var meters = List<Meter>(), meter = u64(0), end = u32(0), passed = Set.of([end])
+  while meters.size < length {
+    (first, second) = layout.cells_of(meter)
+    other = if first == end { second } else { first }
+    if (first == end or second == end) and not passed.has(other) {
+      meters.push(meter)
+      passed.add(other)
+      end = other
+    }
+
+    meter += 1
+  }
+
+  meters
+}
+
+// Random meters seldom make a group of more than a few dozen cells.
+test "a relay follows changes in the middle of a long path" {
+  var directory = Directory.new(Settings { ..settings, capacity: 700 })
+  var relay = Relay.new(directory.snapshot()), owners = Map<Meter, Collector>()
+  path = path_of(directory.cells.layout, 601)
+  middle = path[300]
+  for at, meter in path {
+    owners[meter] = u32(at % 255)
+    if meter != middle { relay.apply(directory.add(meter, owners[meter]).bytes) }
+  }
+
+  joined = directory.add(middle, relay.lookup(middle) ^ 1)
+  relay.apply(joined.bytes)
+  owners[middle] = relay.lookup(middle) ^ 255
+  moved = directory.reassign(middle, owners[middle])
+  relay.apply(moved.bytes)
+  for patch in [joined, moved] {
+    expect wire.decode(patch.bytes)?.body is some(:group(group)) and group.size() == 301
+  }
+
+  for meter, owner in owners { expect relay.lookup(meter) == owner }
 }

@@ -65,6 +65,29 @@ test "a patch from a copy that went its own way is refused" {
   }
 }
 
+test "a rebuild from a copy that went its own way is refused" {
+  settings = Settings { collector_bits: 8, generation: 7, capacity: 1 }
+  var directory = Directory.new(settings, [(5, 1)]), fork = copy directory
+  var relay = Relay.new(directory.snapshot())
+  relay.apply(directory.reassign(5, 3).bytes)
+  _ = fork.reassign(5, 4)
+  rebuild = fork.add(6, 2)
+  expect rebuild.is_rebuild
+  expect_refusal(edit relay, rebuild.bytes, :diverged)
+}
+
+test "a patch is applied whole, however many cells it has" {
+  var relay = Relay.new(
+    Directory.new(Settings { collector_bits: 1, generation: 7, capacity: 30_000 }).snapshot()
+  )
+
+  next = Header { version: Version { generation: 7, sequence: 1 }, history: relay.history }
+  every_cell = List.filled_by(relay.cells.layout.cell_count(), cell => u32(cell))
+  expect every_cell.size > 1 << 16 and every_cell.all(cell => relay.cells.get(cell) == 0)
+  relay.apply(wire.encode_group(next, 1, every_cell))
+  expect every_cell.all(cell => relay.cells.get(cell) == 1)
+}
+
 test "sequence numbers don't wrap around" {
   last = Version { generation: 7, sequence: u64.max_value() }
   expect check_is_next(Version { ..last, sequence: 0 }, last) fails :stale

@@ -1,3 +1,5 @@
+import codec
+
 const header = Header { version: Version { generation: 0x0102, sequence: 3 }, history: 9 }
 const layout = Layout { array_size: 2, first_seed: 4, second_seed: 5 }
 
@@ -53,4 +55,32 @@ test "a group that ends inside a number is refused, even with a good checksum" {
   for size in 0..=33 {
     expect (decode(seal(copy bytes[..size])) is not none) == [25, 29, 33].has(size)
   }
+}
+
+// No two of these bytes are the same and none is zero, so a field that loses some of its bits
+// shows.
+test "every byte of every field is written, worked by hand" {
+  version = Version { generation: 0x8887_8685_8483_8281, sequence: 0x9897_9695_9493_9291 }
+  full = Header { version, history: 0xa4a3_a2a1 }
+  patch = encode_group(full, 0xb4b3_b2b1, [0xc4c3_c2c1])
+  expect codec.hex(patch[1..21]) == "8182838485868788" + "9192939495969798" + "a1a2a3a4"
+  expect codec.hex(patch[21..29]) == "b1b2b3b4" + "c1c2c3c4"
+
+  seeded = Layout {
+    array_size: 1,
+    first_seed: 0xd8d7_d6d5_d4d3_d2d1,
+    second_seed: 0xe8e7_e6e5_e4e3_e2e1,
+  }
+
+  snapshot = encode_snapshot(full, Image { layout: seeded, width: 4, packed: [0xf1] })
+  expect snapshot[1..21] == patch[1..21]
+  expect codec.hex(snapshot[26..43]) == "d1d2d3d4d5d6d7d8" + "e1e2e3e4e5e6e7e8" + "f1"
+}
+
+test "a group's patch reads back" (sent: Header, difference: u32, numbers: List<Cell>) {
+  bytes = encode_group(sent, difference, numbers)
+  message = decode(bytes) else panic("it's undamaged")
+  :group(group) = message.body else panic("it's a group")
+  expect message.header == sent and group.difference == difference
+  expect List.filled_by(group.size(), at => group.cell(at)) == numbers
 }
