@@ -48,6 +48,15 @@ pub fn Group.cell(self, at: Int) -> Cell {
   @numbers.load_le32(4 * at)
 }
 
+pub spec fn Group.cells(self) -> [Cell] {
+  opaque
+
+  claim result.size == @size()
+  claim every at in 0..@size() { result[at] == @cell(at) }
+
+  range_list(0, @size()).map(at => @cell(at))
+}
+
 pub type Body = snapshot(Image) | rebuild(Image) | group(Group)
 
 pub data Header { version: Version, history: u32 }
@@ -55,30 +64,64 @@ pub data Header { version: Version, history: u32 }
 pub data Message { header: Header, body: Body }
 
 pub fn encode_snapshot(header: Header, image: Image) -> List<u8> {
+  claim decode(result) == Message { header, body: :snapshot(image) }
+
   encode_image('S', header, image)
 }
 
-pub fn encode_rebuild(header: Header, image: Image) -> List<u8> { encode_image('R', header, image) }
+pub fn encode_rebuild(header: Header, image: Image) -> List<u8> {
+  claim decode(result) == Message { header, body: :rebuild(image) }
+
+  encode_image('R', header, image)
+}
 
 fn encode_image(kind: u8, header: Header, image: Image) -> List<u8> {
+  claim is_framed(result, kind, header) and decode_image(body_of(result)) == image
+
   var bytes = begin(kind, header, image_header_size + image.packed.size)
   bytes.push(u8(image.width))
   bytes.put_le32(u32(image.layout.array_size))
   bytes.put_le64(image.layout.first_seed)
   bytes.put_le64(image.layout.second_seed)
   bytes.extend(image.packed)
+  prove has_header(bytes, kind, header)
   seal(bytes)
 }
 
 pub fn encode_group(header: Header, difference: u32, group: [Cell]) -> List<u8> {
+  claim decode(result) is some(message)
+    and message.header == header
+    and message.body is :group(sent)
+    and sent.difference == difference
+    and sent.cells() == group
+
   var bytes = begin('G', header, 4 + 4 * group.size)
   bytes.put_le32(difference)
   bytes.put_le32s(group, cell => cell)
   seal(bytes)
 }
 
+spec fn has_header(bytes: [u8], kind: u8, header: Header) -> Bool {
+  bytes.size >= header_size
+    and bytes[0] == kind
+    and bytes.load_le64(1) == header.version.generation
+    and bytes.load_le64(9) == header.version.sequence
+    and bytes.load_le32(17) == header.history
+}
+
+spec fn is_framed(bytes: [u8], kind: u8, header: Header) -> Bool {
+  bytes.size >= header_size + checksum_size and has_header(bytes, kind, header) and is_sealed(bytes)
+}
+
+spec fn body_of(bytes: [u8]) -> [u8] {
+  require bytes.size >= header_size + checksum_size
+
+  bytes[header_size..bytes.size - checksum_size]
+}
+
 fn begin(kind: u8, header: Header, body_size: Int) -> List<u8> {
   require 0 <= body_size < 1 << 60
+  claim result.size == header_size and has_header(result, kind, header)
 
   var bytes = List<u8>()
   bytes.reserve_exact(header_size + body_size + checksum_size)
@@ -90,9 +133,18 @@ fn begin(kind: u8, header: Header, body_size: Int) -> List<u8> {
 }
 
 fn seal(take bytes: List<u8>) -> List<u8> {
+  claim result.size == bytes.size + checksum_size and result[..bytes.size] == bytes
+  claim is_sealed(result)
+
   var sealed = bytes
   sealed.put_le32(crc.crc32c(0, sealed))
   sealed
+}
+
+// The message ends with the checksum of all that's before it.
+pub spec fn is_sealed(message: [u8]) -> Bool {
+  message.size >= checksum_size
+    and checksum_of(message) == crc.crc32c(0, message[..message.size - checksum_size])
 }
 
 pub fn checksum_of(message: [u8]) -> u32 {
@@ -103,6 +155,8 @@ pub fn checksum_of(message: [u8]) -> u32 {
 
 // Returns none unless the bytes are exactly one whole, undamaged message.
 pub fn decode(bytes: [u8]) -> Message? {
+  claim if result is not none { is_sealed(bytes) }
+
   if bytes.size < header_size + checksum_size { return none }
   end = bytes.size - checksum_size
   if checksum_of(bytes) != crc.crc32c(0, bytes[..end]) { return none }
