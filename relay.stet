@@ -6,6 +6,7 @@ pub module
 must not panic
 
 import ./core/cells { Cells, Collector, Meter, fits }
+import ./core/protocol { State, can_flip, flipped, state_in }
 import ./core/wire { Group, Header }
 
 pub type Version = wire.Version
@@ -32,8 +33,16 @@ Refusal is Shown {
 
 pub type Relay { cells: Cells, pub readonly version: Version, history: u32 }
 
+// All that the relay knows, for claims to compare with headquarters.
+internal spec fn Relay.state(self) -> State {
+  State { header: Header { version: @version, history: @history }, contents: @cells.contents() }
+}
+
 // Starts a relay from the bytes of Directory.snapshot.
 pub fn Relay.new(snapshot: [u8]) -> Relay fails Refusal {
+  claim succeeds == (state_in(snapshot) is not none)
+  claim if succeeds { result.state() == state_in(snapshot) }
+
   message = wire.decode(snapshot) else fail :damaged
   :snapshot(image) = message.body else fail :wrong_kind
   Relay { cells: Cells.of(image), version: message.header.version, history: message.header.history }
@@ -44,6 +53,7 @@ pub fn Relay.new(snapshot: [u8]) -> Relay fails Refusal {
 pub fn Relay.lookup(self, meter: Meter) -> Collector {
   claim never allocates
   claim fits(result, @cells.width)
+  claim result == @state().contents.lookup(meter)
 
   @cells.lookup(meter)
 }
@@ -51,6 +61,9 @@ pub fn Relay.lookup(self, meter: Meter) -> Collector {
 // Returns each meter's collector. Once the arrays outgrow the processor's cache, this is several
 // times as fast as a lookup for each.
 pub fn Relay.lookup_all(self, meters: [Meter]) -> List<Collector> {
+  claim result.size == meters.size
+  claim every at, meter in meters { result[at] == @lookup(meter) }
+
   var collectors = List.filled(meters.size, u32(0))
   @cells.lookup_all(meters, edit collectors)
   collectors
@@ -58,9 +71,12 @@ pub fn Relay.lookup_all(self, meters: [Meter]) -> List<Collector> {
 
 // Applies the whole of a patch if it's the next one, and otherwise none of it.
 pub fn Relay.apply(edit self, patch: [u8]) fails Refusal {
+  claim succeeds == ((old self).state().after(patch) is not none)
+  claim if succeeds { @state() == (old self).state().after(patch) }
   claim if fails { identical(self, old self) }
 
   // These read the patch's own bytes, so they don't depend on the decoder.
+  claim if succeeds { wire.is_sealed(patch) and patch.le32(17) == old @history }
   claim if succeeds { patch.le64(1) == old @version.generation }
   claim if succeeds {
     patch.le64(9) is some(sequence) and sequence == old @version.sequence + 1
@@ -90,6 +106,8 @@ pub fn Relay.apply(edit self, patch: [u8]) fails Refusal {
 // Jumps to a snapshot, after patches were lost or headquarters made a new directory. One that's
 // older than the relay is refused, so a late message can't undo newer changes.
 pub fn Relay.catch_up(edit self, snapshot: [u8]) fails Refusal {
+  claim succeeds == (state_in(snapshot) is some(state) and state.header.version >= old @version)
+  claim if succeeds { @state() == state_in(snapshot) }
   claim if fails { identical(self, old self) }
   claim @version >= old @version
 
@@ -120,6 +138,13 @@ fn check_is_next(offered: Version, current: Version) fails Refusal {
 
 // Checks the whole group before it changes any cell.
 fn flip_group(edit arrays: Cells, group: Group) fails Refusal {
+  spec before = (old arrays).contents()
+
+  claim succeeds == can_flip(before, group.cells(), group.difference)
+  claim if succeeds {
+    arrays.contents() == flipped(before, group.cells(), group.difference)
+  }
+
   claim if fails { identical(arrays, old arrays) }
 
   if not fits(group.difference, arrays.width) { fail :damaged }
@@ -127,7 +152,11 @@ fn flip_group(edit arrays: Cells, group: Group) fails Refusal {
     if group.cell(at) >= arrays.layout.cell_count() { fail :damaged }
   }
 
-  for at in 0..group.size() { arrays.flip(group.cell(at), group.difference) }
+  for at in 0..group.size() {
+    invariant arrays.contents() == flipped(before, group.cells()[..at], group.difference)
+
+    arrays.flip(group.cell(at), group.difference)
+  }
 }
 
 // The bytes that the two arrays take.

@@ -108,6 +108,11 @@ pub spec fn Contents.lookup(self, meter: Meter) -> Collector {
   @value(@layout.end(meter, 0)) ^ @value(@layout.end(meter, 1))
 }
 
+pub spec fn Contents.with_flip(self, cell: Cell, difference: u32) -> Contents {
+  if cell >= @values.size { return self }
+  Contents { ..self, values: @values.with_item_at(cell, @values[cell] ^ difference) }
+}
+
 pub fn fits(value: u32, width: Width) -> Bool { u64(value) >> width == 0 }
 
 // Packs the values that value_at gives for each cell in turn.
@@ -253,11 +258,7 @@ pub inline fn Cells.get(self, cell: Cell) -> u32 {
 // XORs the difference into one cell.
 pub fn Cells.flip(edit self, cell: Cell, difference: u32) {
   require cell < @layout.cell_count(), fits(difference, @width)
-  claim @layout == old @layout and @width == old @width
-  claim every other in 0..@layout.cell_count() {
-    @contents().value(other)
-      == (old self).contents().value(other) ^ (if other == cell { difference } else { 0 })
-  }
+  claim @contents() == (old self).contents().with_flip(cell, difference)
 
   bit = Int(cell) * @width
   @bytes.store_le64(bit / 8, @bytes.load_le64(bit / 8) ^ (u64(difference) << (bit % 8)))
