@@ -1,0 +1,141 @@
+// What claims say about the meters' graph, in which each meter is an edge between its two cells.
+// Nothing here runs.
+
+import ./cells { Cell, Layout, Meter }
+
+pub spec fn touches(layout: Layout, meter: Meter, cell: Int) -> Bool {
+  layout.end(meter, 0) == cell or layout.end(meter, 1) == cell
+}
+
+pub spec fn joins(layout: Layout, meter: Meter, a: Int, b: Int) -> Bool {
+  (layout.end(meter, 0) == a and layout.end(meter, 1) == b)
+    or (layout.end(meter, 0) == b and layout.end(meter, 1) == a)
+}
+
+// Some cells, as opposed to all the rest.
+pub spec data Cut { cells: List<Cell> }
+
+pub spec fn crosses(layout: Layout, meter: Meter, cut: Cut) -> Bool {
+  cut.cells.has(layout.end(meter, 0)) != cut.cells.has(layout.end(meter, 1))
+}
+
+pub spec fn only_crosses(layout: Layout, meters: [Meter], meter: Meter, cut: Cut) -> Bool {
+  crosses(layout, meter, cut)
+    and every other in meters { other == meter or not crosses(layout, other, cut) }
+}
+
+// The meter's edge is the only way from one of its cells to the other.
+pub spec fn is_bridge(layout: Layout, meters: [Meter], meter: Meter) -> Bool {
+  opaque
+
+  any cut: Cut { only_crosses(layout, meters, meter, cut) }
+}
+
+pub spec fn are_distinct(meters: [Meter]) -> Bool {
+  opaque
+
+  every j in 0..meters.size {
+    every i in 0..j { meters[i] != meters[j] }
+  }
+}
+
+// A graph has no cycle if every edge is a bridge, as `acyclic_means_no_cycle` shows.
+pub spec fn is_acyclic(layout: Layout, meters: [Meter]) -> Bool {
+  opaque
+
+  every meter in meters { is_bridge(layout, meters, meter) }
+}
+
+// A round trip through the stops, which takes no edge twice.
+pub spec fn is_cycle(layout: Layout, trip: [Meter], stops: [Cell]) -> Bool {
+  trip.size > 0
+    and are_distinct(trip)
+    and stops.size == trip.size + 1
+    and stops[0] == stops[trip.size]
+    and every at in 0..trip.size { joins(layout, trip[at], stops[at], stops[at + 1]) }
+}
+
+pub proof fn acyclic_means_no_cycle(layout: Layout, meters: [Meter], trip: [Meter], stops: [Cell]) {
+  require is_acyclic(layout, meters), every meter in trip { meters.has(meter) }
+  claim not is_cycle(layout, trip, stops)
+
+  // Once the trip has crossed its first edge's cut, it has no way back.
+  if is_cycle(layout, trip, stops) {
+    prove is_bridge(layout, meters, trip[0])
+    prove every cut: Cut {
+      if only_crosses(layout, meters, trip[0], cut) { false }
+    } by {
+      prove every at in 1..trip.size { trip[at] != trip[0] and not crosses(layout, trip[at], cut) }
+      prove every at in 1..stops.size { cut.cells.has(stops[at]) == cut.cells.has(stops[1]) }
+    }
+  }
+}
+
+pub proof fn subgraph_is_acyclic(layout: Layout, meters: [Meter], fewer: [Meter]) {
+  require is_acyclic(layout, meters), every meter in fewer { meters.has(meter) }
+  claim is_acyclic(layout, fewer)
+
+  prove every meter in fewer { is_bridge(layout, fewer, meter) } by {
+    prove is_bridge(layout, meters, meter)
+    prove every cut: Cut {
+      if only_crosses(layout, meters, meter, cut) { only_crosses(layout, fewer, meter, cut) }
+    }
+  }
+}
+
+// The cells that are in just one of two cuts.
+spec fn toggled(a: Cut, b: Cut) -> Cut {
+  opaque
+
+  claim every cell: Cell {
+    result.cells.has(cell) == (a.cells.has(cell) != b.cells.has(cell))
+  }
+
+  Cut { cells: (a.cells + b.cells).filter(cell => a.cells.has(cell) != b.cells.has(cell)) }
+}
+
+pub proof fn bridge_adds_no_cycle(layout: Layout, meters: [Meter], added: Meter, group: Cut) {
+  require is_acyclic(layout, meters),
+    not meters.has(added),
+    only_crosses(layout, meters, added, group)
+  claim is_acyclic(layout, meters + [added])
+
+  all = meters + [added]
+  prove only_crosses(layout, all, added, group)
+  prove is_bridge(layout, all, added)
+
+  // If the new edge crosses an old edge's cut, the group can change sides.
+  prove every meter in meters { is_bridge(layout, all, meter) } by {
+    prove is_bridge(layout, meters, meter)
+    prove every cut: Cut {
+      if only_crosses(layout, meters, meter, cut) { is_bridge(layout, all, meter) }
+    } by {
+      if crosses(layout, added, cut) {
+        prove only_crosses(layout, all, meter, toggled(cut, group))
+      } else {
+        prove only_crosses(layout, all, meter, cut)
+      }
+    }
+  }
+}
+
+// Each meter has a cell of its own, which no later meter touches.
+pub spec fn is_peeling_order(layout: Layout, meters: [Meter], leaves: [Cell]) -> Bool {
+  leaves.size == meters.size
+    and (every at in 0..meters.size { touches(layout, meters[at], leaves[at]) })
+    and every later in 0..meters.size {
+      every at in 0..later { not touches(layout, meters[later], leaves[at]) }
+    }
+}
+
+pub proof fn peeled_graph_is_acyclic(layout: Layout, meters: [Meter], leaves: [Cell]) {
+  require is_peeling_order(layout, meters, leaves)
+  decreases meters.size
+  claim is_acyclic(layout, meters)
+
+  if meters.size > 0 {
+    peeled_graph_is_acyclic(layout, meters[1..], leaves[1..])
+    bridge_adds_no_cycle(layout, meters[1..], meters[0], Cut { cells: [leaves[0]] })
+    subgraph_is_acyclic(layout, meters[1..] + [meters[0]], meters)
+  }
+}
