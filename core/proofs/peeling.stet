@@ -1,0 +1,340 @@
+// Why peeling works. A node holds only the XOR of its edges, so the proof keeps a record of which
+// edges have come off, and says that each node is the tally of those that remain.
+
+part of peeling
+
+spec data Edges { layout: Layout, meters: List<Meter>, collectors: List<Collector> }
+
+// `order` lists the edges that have been peeled. `turns` has each edge's place in that list, or -1
+// if it remains.
+spec data Record { order: List<Int>, turns: List<Int> }
+
+spec fn untouched(count: Int) -> Record {
+  opaque
+
+  require count >= 0
+  claim result.order.size == 0 and result.turns.size == count
+  claim every turn in result.turns { turn == -1 }
+  claim result.turns.count(turn => turn < 0) == count
+
+  Record { order: [], turns: range_list(0, count).map(_ => -1) }
+}
+
+spec fn Record.with_peeled(self, id: Int) -> Record {
+  require 0 <= id < @turns.size
+
+  Record { order: @order + [id], turns: @turns.with_item_at(id, @order.size) }
+}
+
+spec fn remains_at(edges: Edges, turns: [Int], id: Int, cell: Int) -> Bool {
+  0 <= id < edges.meters.size
+    and id < edges.collectors.size
+    and id < turns.size
+    and turns[id] < 0
+    and touches(edges.layout, edges.meters[id], cell)
+}
+
+spec fn far_end(layout: Layout, meter: Meter, cell: Int) -> Cell {
+  if layout.end(meter, 0) == cell { layout.end(meter, 1) } else { layout.end(meter, 0) }
+}
+
+spec data Tally { degree: Int, neighbor: Cell, value: u32 }
+
+// Adds up a cell's remaining edges, among the first `count`.
+spec fn tally(edges: Edges, turns: [Int], cell: Int, count: Int) -> Tally {
+  decreases count
+  claim 0 <= result.degree <= max(count, 0)
+
+  if count <= 0 { return Tally { degree: 0, neighbor: 0, value: 0 } }
+  id = count - 1
+  rest = tally(edges, turns, cell, id)
+  if not remains_at(edges, turns, id, cell) { return rest }
+  Tally {
+    degree: rest.degree + 1,
+    neighbor: rest.neighbor ^ far_end(edges.layout, edges.meters[id], cell),
+    value: rest.value ^ edges.collectors[id],
+  }
+}
+
+spec fn is_tally(node: Node, total: Tally) -> Bool {
+  node.degree == total.degree and node.neighbor == total.neighbor and node.value == total.value
+}
+
+// The last of those edges, or -1.
+spec fn last_edge(edges: Edges, turns: [Int], cell: Int, count: Int) -> Int {
+  decreases count
+
+  if count <= 0 { return -1 }
+  if remains_at(edges, turns, count - 1, cell) {
+    count - 1
+  } else {
+    last_edge(edges, turns, cell, count - 1)
+  }
+}
+
+proof fn tally_of_none(edges: Edges, turns: [Int], cell: Int, count: Int) {
+  spec total = tally(edges, turns, cell, count)
+
+  decreases count
+
+  claim (total.degree == 0) == every id in 0..count { not remains_at(edges, turns, id, cell) }
+  claim if total.degree == 0 { total.neighbor == 0 and total.value == 0 }
+
+  if count > 0 { tally_of_none(edges, turns, cell, count - 1) }
+}
+
+proof fn tally_of_one(edges: Edges, turns: [Int], cell: Int, count: Int) {
+  spec total = tally(edges, turns, cell, count)
+  spec id = last_edge(edges, turns, cell, count)
+
+  require total.degree == 1
+  decreases count
+
+  claim id < count
+    and remains_at(edges, turns, id, cell)
+    and total.neighbor == far_end(edges.layout, edges.meters[id], cell)
+    and total.value == edges.collectors[id]
+  claim every other in 0..count { other == id or not remains_at(edges, turns, other, cell) }
+
+  if remains_at(edges, turns, count - 1, cell) {
+    tally_of_none(edges, turns, cell, count - 1)
+  } else {
+    tally_of_one(edges, turns, cell, count - 1)
+  }
+}
+
+proof fn tally_without(edges: Edges, turns: [Int], id: Int, turn: Int, cell: Int, count: Int) {
+  spec before = tally(edges, turns, cell, count)
+  spec after = tally(edges, turns.with_item_at(id, turn), cell, count)
+
+  require 0 <= id < turns.size, turn >= 0
+  decreases count
+
+  claim if id < count and remains_at(edges, turns, id, cell) {
+    after.degree == before.degree - 1
+      and after.neighbor == before.neighbor ^ far_end(edges.layout, edges.meters[id], cell)
+      and after.value == before.value ^ edges.collectors[id]
+  } else {
+    after == before
+  }
+
+  if count > 0 {
+    tally_without(edges, turns, id, turn, cell, count - 1)
+    last = count - 1
+    if remains_at(edges, turns, id, cell) and remains_at(edges, turns, last, cell) {
+      rest = tally(edges, turns, cell, last)
+      xor_order_is_ignored(
+        rest.neighbor,
+        far_end(edges.layout, edges.meters[id], cell),
+        far_end(edges.layout, edges.meters[last], cell),
+      )
+      xor_order_is_ignored(rest.value, edges.collectors[id], edges.collectors[last])
+    }
+  }
+}
+
+proof fn xor_order_is_ignored(a: u32, b: u32, c: u32) {
+  claim (a ^ b) ^ c == (a ^ c) ^ b and (a ^ b) ^ b == a by bits
+}
+
+spec fn all_fit(nodes: [Node], width: Width) -> Bool {
+  every node in nodes { fits(node.value, width) }
+}
+
+proof fn xor_fits(a: u32, b: u32, width: Width) {
+  claim if fits(a, width) and fits(b, width) { fits(a ^ b, width) } by bits
+}
+
+proof fn tally_fits(edges: Edges, turns: [Int], cell: Int, count: Int, width: Width) {
+  require every collector in edges.collectors { fits(collector, width) }
+  decreases count
+  claim fits(tally(edges, turns, cell, count).value, width)
+
+  if count > 0 {
+    tally_fits(edges, turns, cell, count - 1, width)
+    if remains_at(edges, turns, count - 1, cell) {
+      xor_fits(tally(edges, turns, cell, count - 1).value, edges.collectors[count - 1], width)
+    }
+  }
+}
+
+// A cell that may yet become a leaf. Each does so once at most, so the queue can't overflow.
+spec fn is_crowded(node: Node) -> Bool { node.degree > 1 }
+
+spec fn are_waiting(nodes: [Node], leaves: [Cell], from: Int, to: Int) -> Bool {
+  0 <= from
+    and to <= leaves.size
+    and every at in from..to { leaves[at] < nodes.size and nodes[leaves[at]].degree <= 1 }
+}
+
+// The leaf's node keeps this edge.
+spec fn hangs_by(edges: Edges, nodes: [Node], leaf: Cell, id: Int) -> Bool {
+  0 <= id < edges.meters.size
+    and id < edges.collectors.size
+    and leaf < nodes.size
+    and joins(edges.layout, edges.meters[id], leaf, nodes[leaf].neighbor)
+    and nodes[leaf].value == edges.collectors[id]
+}
+
+spec fn has_tallies(edges: Edges, turns: [Int], nodes: [Node]) -> Bool {
+  every cell, node in nodes {
+    total = tally(edges, turns, cell, edges.meters.size)
+    if node.degree == 0 { total.degree == 0 } else { is_tally(node, total) }
+  }
+}
+
+spec fn is_record(edges: Edges, record: Record, nodes: [Node], leaves: [Cell]) -> Bool {
+  opaque
+
+  peeled = record.order.size
+  record.turns.size == edges.meters.size
+    and edges.collectors.size == edges.meters.size
+    and nodes.size == edges.layout.cell_count()
+    and peeled <= leaves.size
+    and record.turns.count(turn => turn < 0) == edges.meters.size - peeled
+    and (every id, turn in record.turns {
+      turn < 0 or (turn < peeled and record.order[turn] == id)
+    })
+    and has_tallies(edges, record.turns, nodes)
+    and (every turn in 0..peeled {
+      hangs_by(edges, nodes, leaves[turn], record.order[turn]) and nodes[leaves[turn]].degree == 0
+    })
+    and every later in 0..peeled {
+      every turn in 0..later {
+        not touches(edges.layout, edges.meters[record.order[later]], leaves[turn])
+      }
+    }
+}
+
+proof fn leaf_has_one_edge(
+  edges: Edges,
+  record: Record,
+  nodes: [Node],
+  leaves: [Cell],
+  cell: Cell,
+) {
+  spec id = last_edge(edges, record.turns, cell, edges.meters.size)
+
+  require is_record(edges, record, nodes, leaves), cell < nodes.size, nodes[cell].degree == 1
+
+  claim remains_at(edges, record.turns, id, cell) and hangs_by(edges, nodes, cell, id)
+  claim nodes[cell].neighbor < nodes.size
+    and nodes[cell].neighbor != cell
+    and nodes[nodes[cell].neighbor].degree > 0
+
+  unfold is_record(edges, record, nodes, leaves)
+  tally_of_one(edges, record.turns, cell, edges.meters.size)
+  tally_of_none(edges, record.turns, nodes[cell].neighbor, edges.meters.size)
+  prove remains_at(edges, record.turns, id, nodes[cell].neighbor)
+}
+
+spec fn without_leaf(nodes: [Node], cell: Cell) -> [Node] {
+  require cell < nodes.size,
+    nodes[cell].neighbor < nodes.size,
+    nodes[nodes[cell].neighbor].degree > 0
+
+  leaf = nodes[cell]
+  parent = nodes[leaf.neighbor]
+  relieved = Node {
+    degree: u32(parent.degree - 1),
+    neighbor: parent.neighbor ^ cell,
+    value: parent.value ^ leaf.value,
+  }
+
+  nodes.with_item_at(cell, Node { ..leaf, degree: 0 }).with_item_at(leaf.neighbor, relieved)
+}
+
+proof fn peeling_keeps_record(
+  edges: Edges,
+  record: Record,
+  nodes: [Node],
+  leaves: [Cell],
+  new_nodes: [Node],
+  new_leaves: [Cell],
+  cell: Cell,
+) {
+  spec id = last_edge(edges, record.turns, cell, edges.meters.size)
+  spec peeled = record.order.size
+
+  require is_record(edges, record, nodes, leaves), cell < nodes.size, nodes[cell].degree == 1
+  require 0 <= id < record.turns.size,
+    nodes[cell].neighbor < nodes.size,
+    nodes[nodes[cell].neighbor].degree > 0
+  require new_nodes == without_leaf(nodes, cell)
+  require new_leaves.size == leaves.size, peeled < leaves.size, new_leaves[peeled] == cell
+  require every turn in 0..peeled { new_leaves[turn] == leaves[turn] }
+
+  claim is_record(edges, record.with_peeled(id), new_nodes, new_leaves)
+
+  after = record.with_peeled(id)
+  leaf_has_one_edge(edges, record, nodes, leaves, cell)
+  unfold is_record(edges, record, nodes, leaves)
+  prove every other, node in new_nodes {
+    total = tally(edges, after.turns, other, edges.meters.size)
+    if node.degree == 0 { total.degree == 0 } else { is_tally(node, total) }
+  } by {
+    tally_without(edges, record.turns, id, peeled, other, edges.meters.size)
+  }
+
+  prove every turn in 0..peeled {
+    leaves[turn] != cell and leaves[turn] != nodes[cell].neighbor
+  }
+
+  prove every turn in 0..peeled + 1 {
+    hangs_by(edges, new_nodes, new_leaves[turn], after.order[turn])
+      and new_nodes[new_leaves[turn]].degree == 0
+  }
+
+  unfold is_record(edges, after, new_nodes, new_leaves)
+}
+
+// No leaf is listed twice, and none hangs from itself or from an earlier one.
+spec fn hang_in_order(nodes: [Node], leaves: [Cell]) -> Bool {
+  (every leaf in leaves {
+    leaf < nodes.size and nodes[leaf].neighbor < nodes.size and nodes[leaf].neighbor != leaf
+  })
+    and every later in 0..leaves.size {
+      every turn in 0..later {
+        leaves[turn] != leaves[later] and leaves[turn] != nodes[leaves[later]].neighbor
+      }
+    }
+}
+
+spec fn is_fully_peeled(edges: Edges, nodes: [Node], leaves: [Cell]) -> Bool {
+  are_distinct(edges.meters)
+    and is_acyclic(edges.layout, edges.meters)
+    and hang_in_order(nodes, leaves)
+    and every id in 0..edges.meters.size {
+      any leaf in leaves { hangs_by(edges, nodes, leaf, id) }
+    }
+}
+
+proof fn full_record_is_fully_peeled(edges: Edges, record: Record, nodes: [Node], leaves: [Cell]) {
+  spec count = edges.meters.size
+
+  require is_record(edges, record, nodes, leaves), record.order.size == count
+
+  claim count <= leaves.size and is_fully_peeled(edges, nodes, leaves[..count])
+
+  unfold is_record(edges, record, nodes, leaves)
+  count_range(record.turns, turn => turn < 0)
+  in_order = record.order.map(id => edges.meters.get(id) else 0)
+  prove every turn in 0..count { in_order[turn] == edges.meters[record.order[turn]] }
+  prove every id, turn in record.turns { 0 <= turn < count and in_order[turn] == edges.meters[id] }
+  prove is_peeling_order(edges.layout, in_order, leaves[..count])
+  graph.peeled_graph_is_acyclic(edges.layout, in_order, leaves[..count])
+  prove every id, meter in edges.meters {
+    in_order[record.turns[id]] == meter and in_order.has(meter)
+  }
+
+  graph.subgraph_is_acyclic(edges.layout, in_order, edges.meters)
+  prove every j in 0..count {
+    every i in 0..j {
+      record.turns[i] != record.turns[j] and edges.meters[i] != edges.meters[j]
+    }
+  }
+
+  prove every id in 0..count {
+    hangs_by(edges, nodes, leaves[..count][record.turns[id]], id)
+  }
+}
