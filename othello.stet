@@ -118,12 +118,16 @@ pub fn Directory.add(edit self, meter: Meter, collector: Collector) -> Patch fai
   if @forest.find(meter) is not none { fail :already_registered(meter) }
   capacity = capacity_for(@size() + 1, @capacity)
 
+  header = @next_header()
   group = @forest.smaller_group(meter, none, edit @walks)
   @forest.insert(meter, collector)
   if capacity == @capacity and group is some(found) {
-    @flip_group(found, @cells.lookup(meter) ^ collector)
+    difference = @cells.lookup(meter) ^ collector
+    @emit(flip_group(edit @cells, found, difference, header), is_rebuild: false)
   } else {
-    @rebuild(capacity)
+    @cells = rebuild(edit @forest, capacity, @cells.width, edit @seed_state)
+    @capacity = capacity
+    @emit(wire.encode_rebuild(header, @cells.image()), is_rebuild: true)
   }
 }
 
@@ -136,9 +140,11 @@ pub fn Directory.reassign(edit self, meter: Meter, collector: Collector) -> Patc
 
   check_collector(collector, @cells.width)
   edge = @forest.find(meter) else fail :not_registered(meter)
+  header = @next_header()
   group = @forest.smaller_group(meter, edge, edit @walks) else panic("the graph has no cycle")
   @forest.set_collector(edge, collector)
-  @flip_group(group, @cells.lookup(meter) ^ collector)
+  difference = @cells.lookup(meter) ^ collector
+  @emit(flip_group(edit @cells, group, difference, header), is_rebuild: false)
 }
 
 // Retires a meter, which makes room for another. No cell changes, so there's no patch.
@@ -154,23 +160,23 @@ pub fn Directory.snapshot(self) -> List<u8> {
   wire.encode_snapshot(Header { version: @version, history: @history }, @cells.image())
 }
 
-fn Directory.flip_group(edit self, group: [Cell], difference: u32) -> Patch {
+// Returns the patch that makes the same change at a relay.
+fn flip_group(edit arrays: Cells, group: [Cell], difference: u32, header: Header) -> List<u8> {
   changed = if difference == 0 { group[..0] } else { group }
-  for cell in changed { @cells.flip(cell, difference) }
-  @emit(wire.encode_group(@next_header(), difference, changed), is_rebuild: false)
+  for cell in changed { arrays.flip(cell, difference) }
+  wire.encode_group(header, difference, changed)
 }
 
-fn Directory.rebuild(edit self, capacity: Capacity) -> Patch {
-  meters = @forest.meters()
+// Moves the graph to new seeds, and returns the arrays that go with them.
+fn rebuild(edit edges: Forest, capacity: Capacity, width: Width, edit seed_state: u64) -> Cells {
+  meters = edges.meters()
   array_size = array_size_for(capacity)
-  width = @cells.width
-  @cells = peeling.solve(meters, @forest.collectors, array_size, width, edit @seed_state) catch _ {
+  solved = peeling.solve(meters, edges.collectors, array_size, width, edit seed_state) catch _ {
     panic("no meter is in the forest twice")
   }
 
-  @forest.relink(@cells.layout)
-  @capacity = capacity
-  @emit(wire.encode_rebuild(@next_header(), @cells.image()), is_rebuild: true)
+  edges.relink(solved.layout)
+  solved
 }
 
 fn Directory.next_header(self) -> Header {
