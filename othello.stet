@@ -8,6 +8,7 @@ pub module
 
 import ./core/cells { ArraySize, Cell, Cells, fits }
 import ./core/forest { Forest, Walks }
+import ./core/graph { are_distinct }
 import ./core/peeling
 import ./core/wire { Header }
 import ./relay
@@ -68,10 +69,25 @@ pub type Directory {
   pub readonly capacity: Capacity,
   pub readonly version: Version,
 }
+  claim @forest.is_valid() and @forest.layout == @cells.layout
+  claim @forest.size() <= @capacity and @cells.layout.array_size == array_size_for(@capacity)
+  claim every collector in @forest.collectors { fits(collector, @cells.width) }
 
 // Makes a directory of the given meters, each with its collector.
 pub fn Directory.new(settings: Settings, assignments: [(Meter, Collector)] = []) -> Directory
     fails Error {
+  spec listed = assignments.map(((meter, _)) => meter)
+  spec all_fit = every (_, collector) in assignments { fits(collector, settings.collector_bits) }
+
+  claim succeeds == (assignments.size <= max_meters and all_fit and are_distinct(listed))
+  claim if succeeds {
+    every (meter, collector) in assignments { result.lookup(meter) == collector }
+  }
+
+  claim if succeeds {
+    every meter: Meter { listed.has(meter) or result.lookup(meter) is none }
+  }
+
   capacity = capacity_for(assignments.size, settings.capacity)
   meters = assignments.map(((meter, _)) => meter)
   collectors = assignments.map(((_, collector)) => collector)
@@ -103,12 +119,26 @@ pub fn Directory.size(self) -> Size { @forest.size() }
 
 // Returns a meter's collector, or none if it isn't registered.
 pub fn Directory.lookup(self, meter: Meter) -> Collector? {
+  claim (result is not none) == @forest.meter_list().has(meter)
+  claim every id, other in @forest.meter_list() {
+    other != meter or result == @forest.collectors[id]
+  }
+
   @forest.collectors[try @forest.find(meter)]
 }
 
 // Registers a meter. If that would close a cycle, or there's no room for it, the directory is
 // rebuilt with new seeds.
 pub fn Directory.add(edit self, meter: Meter, collector: Collector) -> Patch fails Error {
+  claim succeeds
+    == (fits(collector, old @cells.width)
+      and (old self).lookup(meter) is none
+      and (old self).size() < max_meters)
+  claim if succeeds {
+    @lookup(meter) == collector and @size() == (old self).size() + 1
+  }
+
+  claim every other: Meter { other == meter or @lookup(other) == (old self).lookup(other) }
   claim if fails { identical(self, old self) }
   claim if succeeds {
     result.version == @version and @version.sequence == old @version.sequence + 1
@@ -133,6 +163,9 @@ pub fn Directory.add(edit self, meter: Meter, collector: Collector) -> Patch fai
 
 // Moves a registered meter to a collector. This never needs a rebuild.
 pub fn Directory.reassign(edit self, meter: Meter, collector: Collector) -> Patch fails Error {
+  claim succeeds == (fits(collector, old @cells.width) and (old self).lookup(meter) is not none)
+  claim if succeeds { @lookup(meter) == collector and @size() == (old self).size() }
+  claim every other: Meter { other == meter or @lookup(other) == (old self).lookup(other) }
   claim if fails { identical(self, old self) }
   claim if succeeds {
     result.version == @version and @version.sequence == old @version.sequence + 1
@@ -149,6 +182,9 @@ pub fn Directory.reassign(edit self, meter: Meter, collector: Collector) -> Patc
 
 // Retires a meter, which makes room for another. No cell changes, so there's no patch.
 pub fn Directory.remove(edit self, meter: Meter) fails Error {
+  claim succeeds == ((old self).lookup(meter) is not none)
+  claim if succeeds { @lookup(meter) is none and @size() == (old self).size() - 1 }
+  claim every other: Meter { other == meter or @lookup(other) == (old self).lookup(other) }
   claim if fails { identical(self, old self) }
   claim identical(@cells, old @cells) and @version == old @version
 
@@ -162,6 +198,8 @@ pub fn Directory.snapshot(self) -> List<u8> {
 
 // Returns the patch that makes the same change at a relay.
 fn flip_group(edit arrays: Cells, group: [Cell], difference: u32, header: Header) -> List<u8> {
+  claim arrays.layout == old arrays.layout and arrays.width == old arrays.width
+
   changed = if difference == 0 { group[..0] } else { group }
   for cell in changed { arrays.flip(cell, difference) }
   wire.encode_group(header, difference, changed)
@@ -169,6 +207,11 @@ fn flip_group(edit arrays: Cells, group: [Cell], difference: u32, header: Header
 
 // Moves the graph to new seeds, and returns the arrays that go with them.
 fn rebuild(edit edges: Forest, capacity: Capacity, width: Width, edit seed_state: u64) -> Cells {
+  proved require edges.is_valid(), every collector in edges.collectors { fits(collector, width) }
+  claim edges.is_valid() and edges.layout == result.layout
+  claim edges.meter_list() == (old edges).meter_list() and edges.collectors == old edges.collectors
+  claim result.layout.array_size == array_size_for(capacity) and result.width == width
+
   meters = edges.meters()
   array_size = array_size_for(capacity)
   solved = peeling.solve(meters, edges.collectors, array_size, width, edit seed_state) catch _ {

@@ -3,7 +3,10 @@
 // Each cell has a linked list of its edges. Those lists hold under one edge on average, so they
 // also serve as the hash table that finds a meter.
 
+part proofs/links
+
 import ./cells { Cell, Collector, Layout, Meter }
+import ./graph { are_distinct }
 import ./peeling { lookahead }
 
 // An edge's position in the forest.
@@ -18,28 +21,61 @@ data Edge { meter: Meter, next: [EdgeId; 2] }
 // The collectors are in the same order as the edges. After inserting an edge that closes a cycle,
 // the caller has to relink the forest before it asks for another group.
 pub type Forest {
-  layout: Layout,
+  pub readonly layout: Layout,
   first_edges: List<EdgeId>,
   edges: List<Edge>,
   pub readonly collectors: List<Collector>,
+  stamps: ProofOnly<Stamps>,
+}
+
+// The meters, in the order of their edges.
+pub spec fn Forest.meter_list(self) -> [Meter] { meters_of(@edges) }
+
+// Each meter has one edge, and each cell's list has exactly the edges that touch it. This isn't a
+// claim on the type, since it doesn't hold while an edge is being linked or unlinked.
+pub spec fn Forest.is_valid(self) -> Bool {
+  @collectors.size == @edges.size
+    and are_distinct(@meter_list())
+    and @is_linked()
+    and every stamp in @stamps.of_edges { stamp > 0 }
 }
 
 pub fn Forest.new(layout: Layout, meters: [Meter], take collectors: List<Collector>) -> Forest {
   require meters.size == collectors.size
+  proved require meters.size < no_edge, are_distinct(meters)
+  claim result.is_valid() and result.layout == layout
+  claim result.meter_list() == meters and result.collectors == collectors
 
   edges = meters.map(meter => Edge { meter, next: [no_edge; 2] })
-  var forest = Forest { layout, first_edges: [], edges, collectors }
+  var forest = Forest {
+    layout,
+    first_edges: [],
+    edges,
+    collectors,
+    stamps: proof_only(unlinked(0)),
+  }
+
+  prove forest.meter_list() == meters
   forest.relink(layout)
   forest
 }
 
 // Moves every edge to the cells that a new layout gives it.
 pub fn Forest.relink(edit self, layout: Layout) {
+  proved require @size() < no_edge, @collectors.size == @size(), are_distinct(@meter_list())
+  claim @is_valid() and @layout == layout
+  claim @meter_list() == (old self).meter_list() and @collectors == old @collectors
+
   @layout = layout
+  @stamps = proof_only(unlinked(@edges.size))
   @first_edges.clear()
   @first_edges.reserve_exact(layout.cell_count())
   @first_edges.grow_by(layout.cell_count(), no_edge)
   for id in 0..@edges.size {
+    invariant @is_linked() and @layout == layout
+    invariant @meter_list() == (old self).meter_list() and @collectors == old @collectors
+    invariant every other, stamp in @stamps.of_edges { (stamp > 0) == (other < id) }
+
     if @edges.get(id + lookahead) is some(later) {
       (first, second) = layout.cells_of(later.meter)
       @first_edges.prefetch(first)
@@ -50,15 +86,36 @@ pub fn Forest.relink(edit self, layout: Layout) {
   }
 }
 
-pub fn Forest.meters(self) -> List<Meter> { @edges.map(edge => edge.meter) }
+pub fn Forest.meters(self) -> List<Meter> {
+  claim result == @meter_list()
+
+  @edges.map(edge => edge.meter)
+}
 
 pub fn Forest.size(self) -> Size { @edges.size }
 
 pub fn Forest.find(self, meter: Meter) -> EdgeId? {
+  proved require @is_valid()
+  claim terminates
+  claim if result is some(id) {
+    id < @size() and @meter_list()[id] == meter
+  } else {
+    not @meter_list().has(meter)
+  }
+
   (first, second) = @layout.cells_of(meter)
   @first_edges.prefetch(second)  // Any change to this meter will need it next.
   var id = @first_edges[first]
+  spec var below = @stamps.next
   while id != no_edge {
+    invariant @leads_to(id, first, 0, below)
+    invariant every other, stamp in @stamps.of_edges {
+      stamp < below or @meter_list()[other] != meter
+    }
+
+    decreases below
+
+    spec below = @stamps.of_edges[id]
     if @edges[id].meter == meter { return id }
     id = @edges[id].next[0]
   }
@@ -67,43 +124,97 @@ pub fn Forest.find(self, meter: Meter) -> EdgeId? {
 }
 
 pub fn Forest.set_collector(edit self, id: EdgeId, collector: Collector) {
+  proved require @is_valid(), id < @size()
+  claim @is_valid() and @layout == old @layout and @meter_list() == (old self).meter_list()
+  claim @collectors == (old @collectors).with_item_at(id, collector)
+
   @collectors[id] = collector
 }
 
 pub fn Forest.insert(edit self, meter: Meter, collector: Collector) {
+  proved require @is_valid(), @size() + 1 < no_edge, not @meter_list().has(meter)
+  claim @is_valid() and @layout == old @layout
+  claim @meter_list() == (old self).meter_list() + [meter]
+  claim @collectors == old @collectors + [collector]
+
   @edges.push(Edge { meter, next: [no_edge; 2] })
+  @stamps = proof_only(Stamps { ..@stamps, of_edges: @stamps.of_edges + [0] })
   @collectors.push(collector)
   @link(u32(@edges.size - 1))
 }
 
+pub spec fn swap_removed<T: Exact>(items: [T], at: Int) -> [T] {
+  require 0 <= at < items.size
+
+  items.with_item_at(at, items[items.size - 1])[..items.size - 1]
+}
+
 // Moves the last edge into the gap, which changes that one's id.
 pub fn Forest.remove(edit self, id: EdgeId) {
+  proved require @is_valid(), id < @size()
+  claim terminates
+  claim @is_valid() and @layout == old @layout
+  claim @meter_list() == swap_removed((old self).meter_list(), id)
+  claim @collectors == swap_removed(old @collectors, id)
+
   last = u32(@edges.size - 1)
   @unlink(id)
   if id != last { @unlink(last) }
   @edges.swap_remove(id)
   @collectors.swap_remove(id)
+  @stamps = proof_only(Stamps { ..@stamps, of_edges: @stamps.of_edges[..last] })
   if id != last { @link(id) }
 }
 
 // Puts an edge at the front of both of its cells' lists.
 inline fn Forest.link(edit self, id: EdgeId) {
+  proved require @is_linked(), id < @size(), @stamps.of_edges[id] == 0
+  claim @is_linked() and @has_meters_of(old self)
+  claim @stamps.of_edges == (old @stamps.of_edges).with_item_at(id, old @stamps.next)
+
   (first, second) = @layout.cells_of(@edges[id].meter)
   @edges[id].next = [replace(edit @first_edges[first], id), replace(edit @first_edges[second], id)]
+  @stamps = proof_only(
+    Stamps { of_edges: @stamps.of_edges.with_item_at(id, @stamps.next), next: @stamps.next + 1 }
+  )
 }
 
 fn Forest.unlink(edit self, id: EdgeId) {
+  proved require @is_linked(), id < @size(), @stamps.of_edges[id] > 0
+  claim terminates
+  claim @is_linked() and @has_meters_of(old self)
+  claim @stamps.of_edges == (old @stamps.of_edges).with_item_at(id, 0)
+
   edge = @edges[id]
   (first, second) = @layout.cells_of(edge.meter)
+  spec stamps = @stamps.of_edges
+  spec without = stamps.with_item_at(id, 0)
   for side, cell in [first, second] {
+    invariant @has_meters_of(old self)
+      and @stamps == old @stamps
+      and @first_edges.size == @layout.cell_count()
+    invariant @edges[id] == edge
+    invariant @side_is_linked(0, if side > 0 { without } else { stamps })
+    invariant @side_is_linked(1, if side > 1 { without } else { stamps })
+
     var before = @first_edges[cell]
     if before == id {
       @first_edges[cell] = edge.next[side]
     } else {
-      while @edges[before].next[side] != id { before = @edges[before].next[side] }
+      while @edges[before].next[side] != id {
+        invariant before < @size()
+          and @layout.end(@meter_list()[before], side) == cell
+          and stamps[before] > stamps[id]
+        decreases stamps[before]
+
+        before = @edges[before].next[side]
+      }
+
       @edges[before].next[side] = edge.next[side]
     }
   }
+
+  @stamps = proof_only(Stamps { ..@stamps, of_edges: without })
 }
 
 // A cell that a walk has reached, and the edge that led to it.
