@@ -8,7 +8,7 @@ pub module
 
 import ./core/cells { ArraySize, Cell, Cells, fits }
 import ./core/forest { Forest, Walks }
-import ./core/graph { are_distinct }
+import ./core/graph { Cut, are_distinct, is_acyclic }
 import ./core/peeling
 import ./core/wire { Header }
 import ./relay
@@ -70,6 +70,7 @@ pub type Directory {
   pub readonly version: Version,
 }
   claim @forest.is_valid() and @forest.layout == @cells.layout
+  claim is_acyclic(@forest.layout, @forest.meter_list())
   claim @forest.size() <= @capacity and @cells.layout.array_size == array_size_for(@capacity)
   claim every collector in @forest.collectors { fits(collector, @cells.width) }
 
@@ -152,6 +153,10 @@ pub fn Directory.add(edit self, meter: Meter, collector: Collector) -> Patch fai
   group = @forest.smaller_group(meter, none, edit @walks)
   @forest.insert(meter, collector)
   if capacity == @capacity and group is some(found) {
+    proof graph.bridge_adds_no_cycle(@forest.layout, (old @forest).meter_list(), meter, Cut {
+      cells: found,
+    })
+
     difference = @cells.lookup(meter) ^ collector
     @emit(flip_group(edit @cells, found, difference, header), is_rebuild: false)
   } else {
@@ -189,6 +194,7 @@ pub fn Directory.remove(edit self, meter: Meter) fails Error {
   claim identical(@cells, old @cells) and @version == old @version
 
   @forest.remove(@forest.find(meter) else fail :not_registered(meter))
+  proof graph.subgraph_is_acyclic(@forest.layout, (old @forest).meter_list(), @forest.meter_list())
 }
 
 // Returns the message that starts a relay at the current version, or lets one catch up to it.
@@ -209,6 +215,7 @@ fn flip_group(edit arrays: Cells, group: [Cell], difference: u32, header: Header
 fn rebuild(edit edges: Forest, capacity: Capacity, width: Width, edit seed_state: u64) -> Cells {
   proved require edges.is_valid(), every collector in edges.collectors { fits(collector, width) }
   claim edges.is_valid() and edges.layout == result.layout
+  claim is_acyclic(edges.layout, edges.meter_list())
   claim edges.meter_list() == (old edges).meter_list() and edges.collectors == old edges.collectors
   claim result.layout.array_size == array_size_for(capacity) and result.width == width
 

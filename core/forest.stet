@@ -3,10 +3,14 @@
 // Each cell has a linked list of its edges. Those lists hold under one edge on average, so they
 // also serve as the hash table that finds a meter.
 
-part proofs/links
+must not panic
+
+part proofs/links, proofs/walks
 
 import ./cells { Cell, Collector, Layout, Meter }
-import ./graph { are_distinct }
+import ./graph {
+  Cut, are_distinct, far_end, is_acyclic, is_group_beside, joins, only_crosses, touches,
+}
 import ./peeling { lookahead }
 
 // An edge's position in the forest.
@@ -217,8 +221,8 @@ fn Forest.unlink(edit self, id: EdgeId) {
   @stamps = proof_only(Stamps { ..@stamps, of_edges: without })
 }
 
-// A cell that a walk has reached, and the edge that led to it.
-data Visit { cell: Cell, via: EdgeId }
+// A cell that a walk has reached, the edge that led to it, and the visit that it was reached from.
+data Visit { cell: Cell, via: EdgeId, parent: ProofOnly<Int> }
 
 // A breadth-first walk of one tree. The edges of the first `done` visits have been followed.
 type Walk { visits: List<Visit> = [], done: Size = 0 }
@@ -228,6 +232,11 @@ pub type Walks { pair: [Walk; 2] }
 
 pub fn Walks.new() -> Walks { Walks { pair: [Walk {}, Walk {}] } }
 
+// The id is that of the meter's edge, or stands for none if it has none.
+pub spec fn Forest.is_own_edge(self, meter: Meter, id: EdgeId) -> Bool {
+  if id == no_edge { not @meter_list().has(meter) } else { @meter_list().get(id) == meter }
+}
+
 // Without the meter's own edge, its two cells are each in a tree. Returns the cells of the smaller
 // tree, or none if they're in the same one, so that the meter's edge would close a cycle. `own` is
 // that edge, if it's in the forest.
@@ -235,44 +244,92 @@ pub fn Walks.new() -> Walks { Walks { pair: [Walk {}, Walk {}] } }
 // XORing a number into all of those cells changes this meter's collector and nobody else's, since
 // every other edge has both of its cells in the tree or neither.
 pub fn Forest.smaller_group(self, meter: Meter, own: EdgeId?, edit walks: Walks) -> List<Cell>? {
+  spec meters = @meter_list()
+  spec own_id = own else no_edge
+
+  proved require @is_valid(),
+    is_acyclic(@layout, meters),
+    @is_own_edge(meter, own_id),
+    own != no_edge
+  claim terminates
+  claim if result is some(group) {
+    is_group_beside(@layout, meters, meter, group)
+  } else {
+    own is none and not is_acyclic(@layout, meters + [meter])
+  }
+
   (first, second) = @layout.cells_of(meter)
   ends = [first, second]
   for side, edit walk in walks.pair {
+    invariant every earlier in 0..side { walks.pair[earlier].is_at_start(ends[earlier], own_id) }
+
     walk.visits.clear()
-    walk.visits.push(Visit { cell: ends[side], via: own else no_edge })
+    walk.visits.push(Visit { cell: ends[side], via: own else no_edge, parent: proof_only(-1) })
     walk.done = 0
   }
 
   // The walk that has found fewer cells always goes next, so the larger tree is seldom walked far.
   loop {
+    invariant every side in 0..2 { @is_walk(walks.pair[side], meter, ends[side], own_id) }
+    decreases 2 * @layout.cell_count() - walks.pair[0].done - walks.pair[1].done
+
     side = Int(walks.pair[1].visits.size < walks.pair[0].visits.size)
     edit walk = walks.pair[side]
     if walk.done == walk.visits.size {
       group = walk.visits.map(visit => visit.cell)
+      proof finished_walk_is_group(self, walk, meter, side, own_id, group)
       return if group.has(ends[1 - side]) { none } else { group }
     }
 
-    @advance(edit walk)
+    @advance(edit walk, proof_only(meter), proof_only(ends[side]), proof_only(own_id))
   }
 }
 
 // In a tree, the only way back to a cell is the edge that led from it, so cells need no marks.
-fn Forest.advance(self, edit walk: Walk) {
+fn Forest.advance(
+  self,
+  edit walk: Walk,
+  meter: ProofOnly<Meter>,
+  start: ProofOnly<Cell>,
+  own: ProofOnly<EdgeId>,
+) {
+  proved require @is_valid(), is_acyclic(@layout, @meter_list()), @is_own_edge(meter, own)
+  proved require touches(@layout, meter, start),
+    @is_walk(walk, meter, start, own),
+    walk.done < walk.visits.size
+  claim terminates
+  claim @is_walk(walk, meter, start, own) and walk.done == old walk.done + 1
+
+  spec at = walk.done
+  spec var below = @stamps.next
+  proof begin_visit(self, walk, meter, start, own)
   visit = walk.visits[walk.done]
   walk.done += 1
   side = @side_of(visit.cell)
   var id = @first_edges[visit.cell]
   while id != no_edge {
+    invariant walk.done == at + 1
+      and at < walk.visits.size
+      and walk.visits[at].cell == visit.cell
+      and walk.visits[at].via == visit.via
+    invariant @leads_to(id, visit.cell, side, below)
+    invariant @is_partway(walk.visits, meter, start, own, at, below)
+    decreases below
+
+    proof follow_edge(self, walk.visits, meter, start, own, at, below, id)
+    spec below = @stamps.of_edges[id]
     edge = @edges[id]
     if id != visit.via {
       (first, second) = @layout.cells_of(edge.meter)
       neighbor = if side == 0 { second } else { first }
       @first_edges.prefetch(neighbor)
-      walk.visits.push(Visit { cell: neighbor, via: id })
+      walk.visits.push(Visit { cell: neighbor, via: id, parent: proof_only(at) })
     }
 
     id = edge.next[side]
   }
+
+  proof end_visit(self, walk, meter, start, own, below)
 }
 
 // Returns 0 for a cell of the first array, and 1 for a cell of the second.

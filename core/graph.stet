@@ -12,6 +12,10 @@ pub spec fn joins(layout: Layout, meter: Meter, a: Int, b: Int) -> Bool {
     or (layout.end(meter, 0) == b and layout.end(meter, 1) == a)
 }
 
+pub spec fn far_end(layout: Layout, meter: Meter, cell: Int) -> Cell {
+  if layout.end(meter, 0) == cell { layout.end(meter, 1) } else { layout.end(meter, 0) }
+}
+
 // Some cells, as opposed to all the rest.
 pub spec data Cut { cells: List<Cell> }
 
@@ -31,11 +35,11 @@ pub spec fn is_bridge(layout: Layout, meters: [Meter], meter: Meter) -> Bool {
   any cut: Cut { only_crosses(layout, meters, meter, cut) }
 }
 
-pub spec fn are_distinct(meters: [Meter]) -> Bool {
+pub spec fn are_distinct<T: Exact>(items: [T]) -> Bool {
   opaque
 
-  every j in 0..meters.size {
-    every i in 0..j { meters[i] != meters[j] }
+  every j in 0..items.size {
+    every i in 0..j { items[i] != items[j] }
   }
 }
 
@@ -44,6 +48,27 @@ pub spec fn is_acyclic(layout: Layout, meters: [Meter]) -> Bool {
   opaque
 
   every meter in meters { is_bridge(layout, meters, meter) }
+}
+
+// Each cell but the first is joined to an earlier one, by another edge than the meter's.
+pub spec fn is_connected(layout: Layout, meters: [Meter], meter: Meter, group: [Cell]) -> Bool {
+  opaque
+
+  every at in 1..group.size {
+    any earlier in 0..at {
+      any other in meters {
+        other != meter and joins(layout, other, group[at], group[earlier])
+      }
+    }
+  }
+}
+
+// The cells that are connected to one end of the meter's edge, without that edge.
+pub spec fn is_group_beside(layout: Layout, meters: [Meter], meter: Meter, group: [Cell]) -> Bool {
+  are_distinct(group)
+    and (every cell in group { cell < layout.cell_count() })
+    and is_connected(layout, meters, meter, group)
+    and only_crosses(layout, meters, meter, Cut { cells: group })
 }
 
 // A round trip through the stops, which takes no edge twice.

@@ -10,7 +10,7 @@ part proofs/peeling
 
 import splitmix
 import ./cells { ArraySize, Cell, Cells, Collector, Layout, Meter, Width, fits }
-import ./graph { are_distinct, is_acyclic, is_peeling_order, joins, touches }
+import ./graph { are_distinct, far_end, is_acyclic, is_peeling_order, joins, touches }
 
 // How many items ahead a loop asks for the memory that it's going to need.
 pub const lookahead = 16

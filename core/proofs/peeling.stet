@@ -34,10 +34,6 @@ spec fn remains_at(edges: Edges, turns: [Int], id: Int, cell: Int) -> Bool {
     and touches(edges.layout, edges.meters[id], cell)
 }
 
-spec fn far_end(layout: Layout, meter: Meter, cell: Int) -> Cell {
-  if layout.end(meter, 0) == cell { layout.end(meter, 1) } else { layout.end(meter, 0) }
-}
-
 spec data Tally { degree: Int, neighbor: Cell, value: u32 }
 
 // Adds up a cell's remaining edges, among the first `count`.

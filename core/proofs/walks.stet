@@ -1,0 +1,277 @@
+// Why a walk finds exactly one group, though it marks no cells.
+//
+// Its visits form a tree. An edge that isn't in that tree can't lead to a cell that is, or it
+// wouldn't be a bridge. So no cell is visited twice, and the walk ends.
+
+part of forest
+
+spec fn cells_in(visits: [Visit]) -> [Cell] {
+  opaque
+
+  claim result.size == visits.size
+  claim every at in 0..visits.size { result[at] == visits[at].cell }
+
+  visits.map(visit => visit.cell)
+}
+
+spec fn Walk.is_at_start(self, start: Cell, own: EdgeId) -> Bool {
+  @done == 0 and @visits.size == 1 and @visits[0].cell == start and @visits[0].via == own
+}
+
+// Each visit but the first was reached from an earlier one, by another edge than the meter's.
+spec fn is_tree(layout: Layout, meters: [Meter], visits: [Visit], meter: Meter) -> Bool {
+  every at in 1..visits.size {
+    visit = visits[at]
+    visit.via < meters.size
+      and meters[visit.via] != meter
+      and 0 <= visit.parent < at
+      and joins(layout, meters[visit.via], visit.cell, visits[visit.parent].cell)
+  }
+}
+
+proof fn tree_has_one_end_of_bridge(
+  layout: Layout,
+  meters: [Meter],
+  visits: [Visit],
+  meter: Meter,
+  a: Int,
+  b: Int,
+) {
+  require is_tree(layout, meters, visits, meter), graph.is_bridge(layout, meters, meter)
+  require 0 <= a < visits.size, 0 <= b < visits.size
+  claim not joins(layout, meter, visits[a].cell, visits[b].cell)
+
+  prove every cut: Cut {
+    if only_crosses(layout, meters, meter, cut) {
+      not joins(layout, meter, visits[a].cell, visits[b].cell)
+    }
+  } by {
+    tree_is_on_one_side(layout, meters, visits, meter, cut, a)
+    tree_is_on_one_side(layout, meters, visits, meter, cut, b)
+  }
+}
+
+proof fn tree_is_on_one_side(
+  layout: Layout,
+  meters: [Meter],
+  visits: [Visit],
+  meter: Meter,
+  cut: Cut,
+  at: Int,
+) {
+  require is_tree(layout, meters, visits, meter),
+    only_crosses(layout, meters, meter, cut),
+    0 <= at < visits.size
+  decreases at
+  claim cut.cells.has(visits[at].cell) == cut.cells.has(visits[0].cell)
+
+  if at > 0 {
+    tree_is_on_one_side(layout, meters, visits, meter, cut, visits[at].parent)
+  }
+}
+
+// What holds of a walk's visits at all times.
+spec fn Forest.are_visits(self, visits: [Visit], meter: Meter, start: Cell, own: EdgeId) -> Bool {
+  visits.size > 0
+    and visits[0].cell == start
+    and visits[0].via == own
+    and (every visit in visits { visit.cell < @layout.cell_count() })
+    and is_tree(@layout, @meter_list(), visits, meter)
+    and every j in 0..visits.size {
+      every i in 0..j { visits[i].cell != visits[j].cell }
+    }
+}
+
+// If this edge touches the cell, the walk has reached its other end, unless it's the meter's.
+spec fn Forest.is_followed(self, visits: [Visit], meter: Meter, cell: Cell, other: Meter) -> Bool {
+  other == meter
+    or not touches(@layout, other, cell)
+    or cells_in(visits).has(far_end(@layout, other, cell))
+}
+
+spec fn Forest.are_done(self, visits: [Visit], meter: Meter, done: Int) -> Bool {
+  done <= visits.size and every at in 0..done {
+    every other in @meter_list() { @is_followed(visits, meter, visits[at].cell, other) }
+  }
+}
+
+spec fn Forest.is_walk(self, walk: Walk, meter: Meter, start: Cell, own: EdgeId) -> Bool {
+  @are_visits(walk.visits, meter, start, own)
+    and walk.visits.size <= @layout.cell_count()
+    and @are_done(walk.visits, meter, walk.done)
+    and every at in 1..walk.visits.size { walk.visits[at].parent < walk.done }
+}
+
+// The visit at `at` has followed just the edges whose stamps aren't under the limit.
+spec fn Forest.is_partway(
+  self,
+  visits: [Visit],
+  meter: Meter,
+  start: Cell,
+  own: EdgeId,
+  at: Int,
+  limit: Int,
+) -> Bool {
+  opaque
+
+  stamps = @stamps.of_edges
+  0 <= at < visits.size
+    and stamps.size == @size()
+    and @are_visits(visits, meter, start, own)
+    and @are_done(visits, meter, at)
+    and (every id, other in @meter_list() {
+      stamps[id] < limit or @is_followed(visits, meter, visits[at].cell, other)
+    })
+    and every later in 1..visits.size {
+      visits[later].parent < at
+        or (visits[later].parent == at and stamps[visits[later].via] >= limit)
+    }
+}
+
+proof fn begin_visit(forest: Forest, walk: Walk, meter: Meter, start: Cell, own: EdgeId) {
+  require forest.is_valid(), forest.is_walk(walk, meter, start, own), walk.done < walk.visits.size
+  claim forest.is_partway(walk.visits, meter, start, own, walk.done, forest.stamps.next)
+}
+
+proof fn follow_edge(
+  forest: Forest,
+  visits: [Visit],
+  meter: Meter,
+  start: Cell,
+  own: EdgeId,
+  at: Int,
+  limit: Int,
+  id: EdgeId,
+) {
+  spec layout = forest.layout
+  spec meters = forest.meter_list()
+
+  require forest.is_valid(),
+    is_acyclic(layout, meters),
+    forest.is_own_edge(meter, own),
+    touches(layout, meter, start)
+  require 0 <= at < visits.size, forest.is_partway(visits, meter, start, own, at, limit)
+  require id < forest.size(),
+    forest.leads_to(id, visits[at].cell, forest.side_of(visits[at].cell), limit)
+
+  claim forest.is_partway(
+    visits + next_visits(layout, meters[id], id, visits[at], at),
+    meter,
+    start,
+    own,
+    at,
+    forest.stamps.of_edges[id],
+  )
+
+  visit = visits[at]
+  stamps = forest.stamps.of_edges
+  neighbor = far_end(layout, meters[id], visit.cell)
+  after = visits + next_visits(layout, meters[id], id, visit, at)
+  unfold forest.is_partway(visits, meter, start, own, at, limit)
+  prove touches(layout, meters[id], visit.cell)
+  prove every other in 0..meters.size { other == id or meters[other] != meters[id] }
+  prove every other in 0..meters.size {
+    if stamps[id] <= stamps[other] < limit and touches(layout, meters[other], visit.cell) {
+      other == id
+    }
+  }
+
+  prove every cell in cells_in(visits) { cells_in(after).has(cell) }
+  if id == visit.via {
+    if at > 0 { prove cells_in(visits)[visit.parent] == neighbor }
+    prove forest.is_followed(visits, meter, visit.cell, meters[id])
+    prove after == visits
+  } else {
+    prove graph.is_bridge(layout, meters, meters[id])
+    if meters[id] == meter {
+      tree_has_one_end_of_bridge(layout, meters, visits, meter, 0, at)
+    }
+
+    prove meters[id] != meter
+    prove every later in 1..visits.size { visits[later].via != id }
+    prove is_tree(layout, meters, visits, meters[id])
+    prove every other in 0..visits.size { visits[other].cell != neighbor } by {
+      tree_has_one_end_of_bridge(layout, meters, visits, meters[id], at, other)
+    }
+
+    prove cells_in(after)[visits.size] == neighbor
+    prove forest.are_visits(after, meter, start, own)
+    prove forest.are_done(after, meter, at)
+  }
+
+  unfold forest.is_partway(after, meter, start, own, at, stamps[id])
+}
+
+spec fn next_visits(layout: Layout, other: Meter, id: EdgeId, visit: Visit, at: Size) -> [Visit] {
+  if id == visit.via {
+    []
+  } else {
+    [Visit { cell: far_end(layout, other, visit.cell), via: id, parent: proof_only(at) }]
+  }
+}
+
+proof fn end_visit(forest: Forest, walk: Walk, meter: Meter, start: Cell, own: EdgeId, limit: Int) {
+  spec at = walk.done - 1
+
+  require forest.is_valid(),
+    0 <= at < walk.visits.size,
+    forest.is_partway(walk.visits, meter, start, own, at, limit)
+  require forest.leads_to(
+    no_edge,
+    walk.visits[at].cell,
+    forest.side_of(walk.visits[at].cell),
+    limit,
+  )
+
+  claim forest.is_walk(walk, meter, start, own)
+
+  unfold forest.is_partway(walk.visits, meter, start, own, at, limit)
+  pigeonhole_in_range(walk.visits, visit => Int(visit.cell), 0, forest.layout.cell_count())
+  prove every other in forest.meter_list() {
+    forest.is_followed(walk.visits, meter, walk.visits[at].cell, other)
+  }
+}
+
+proof fn finished_walk_is_group(
+  forest: Forest,
+  walk: Walk,
+  meter: Meter,
+  side: Int,
+  own: EdgeId,
+  group: [Cell],
+) {
+  spec layout = forest.layout
+  spec meters = forest.meter_list()
+
+  require is_acyclic(layout, meters), forest.is_own_edge(meter, own), 0 <= side <= 1
+  require forest.is_walk(walk, meter, layout.end(meter, side), own), walk.done == walk.visits.size
+  require group == cells_in(walk.visits)
+
+  claim if group.has(layout.end(meter, 1 - side)) {
+    own == no_edge and not is_acyclic(layout, meters + [meter])
+  } else {
+    is_group_beside(layout, meters, meter, group)
+  }
+
+  if group.find_where(cell => cell == layout.end(meter, 1 - side)) is some(at) {
+    all = meters + [meter]
+    prove is_tree(layout, all, walk.visits, meter)
+    if graph.is_bridge(layout, meters, meter) {
+      tree_has_one_end_of_bridge(layout, meters, walk.visits, meter, 0, at)
+    }
+
+    if graph.is_bridge(layout, all, meter) {
+      tree_has_one_end_of_bridge(layout, all, walk.visits, meter, 0, at)
+    }
+
+    prove all[meters.size] == meter
+  } else {
+    prove group[0] == layout.end(meter, side)
+    prove only_crosses(layout, meters, meter, Cut { cells: group })
+    prove every at in 1..group.size {
+      joins(layout, meters[walk.visits[at].via], group[at], group[walk.visits[at].parent])
+    }
+
+    prove graph.is_connected(layout, meters, meter, group)
+  }
+}
