@@ -6,10 +6,11 @@
 
 pub module
 
-import ./core/cells { ArraySize, Cell, Cells, fits }
+import ./core/cells { ArraySize, Cell, Cells, Contents, fits }
 import ./core/forest { Forest, Walks }
-import ./core/graph { Cut, are_distinct, is_acyclic }
+import ./core/graph { Cut, are_distinct, is_acyclic, is_group_beside }
 import ./core/peeling
+import ./core/protocol { State, changed_by, flipped, state_in }
 import ./core/wire { Header }
 import ./relay
 
@@ -73,6 +74,15 @@ pub type Directory {
   claim is_acyclic(@forest.layout, @forest.meter_list())
   claim @forest.size() <= @capacity and @cells.layout.array_size == array_size_for(@capacity)
   claim every collector in @forest.collectors { fits(collector, @cells.width) }
+  // The arrays give every registered meter its collector.
+  claim every id, meter in @forest.meter_list() {
+    @cells.contents().lookup(meter) == @forest.collectors[id]
+  }
+
+// What a relay knows once it has had every patch.
+internal spec fn Directory.state(self) -> State {
+  State { header: Header { version: @version, history: @history }, contents: @cells.contents() }
+}
 
 // Makes a directory of the given meters, each with its collector.
 pub fn Directory.new(settings: Settings, assignments: [(Meter, Collector)] = []) -> Directory
@@ -125,6 +135,8 @@ pub fn Directory.lookup(self, meter: Meter) -> Collector? {
     other != meter or result == @forest.collectors[id]
   }
 
+  claim if result is some(collector) { @state().contents.lookup(meter) == collector }
+
   @forest.collectors[try @forest.find(meter)]
 }
 
@@ -142,6 +154,13 @@ pub fn Directory.add(edit self, meter: Meter, collector: Collector) -> Patch fai
   claim every other: Meter { other == meter or @lookup(other) == (old self).lookup(other) }
   claim if fails { identical(self, old self) }
   claim if succeeds {
+    result.is_rebuild
+      == (@size() > old @capacity or not is_acyclic(old @cells.layout, @forest.meter_list()))
+  }
+
+  claim if succeeds and not result.is_rebuild { @differs_in_one_group(old self, meter) }
+  claim if succeeds { (old self).state().after(result.bytes) == @state() }
+  claim if succeeds {
     result.version == @version and @version.sequence == old @version.sequence + 1
   }
 
@@ -149,16 +168,14 @@ pub fn Directory.add(edit self, meter: Meter, collector: Collector) -> Patch fai
   if @forest.find(meter) is not none { fail :already_registered(meter) }
   capacity = capacity_for(@size() + 1, @capacity)
 
+  spec meters = @forest.meter_list()
   header = @next_header()
   group = @forest.smaller_group(meter, none, edit @walks)
   @forest.insert(meter, collector)
   if capacity == @capacity and group is some(found) {
-    proof graph.bridge_adds_no_cycle(@forest.layout, (old @forest).meter_list(), meter, Cut {
-      cells: found,
-    })
-
-    difference = @cells.lookup(meter) ^ collector
-    @emit(flip_group(edit @cells, found, difference, header), is_rebuild: false)
+    proof graph.bridge_adds_no_cycle(@forest.layout, meters, meter, Cut { cells: found })
+    bytes = flip_group(edit @cells, found, meter, collector, header, proof_only(meters))
+    @emit(bytes, is_rebuild: false)
   } else {
     @cells = rebuild(edit @forest, capacity, @cells.width, edit @seed_state)
     @capacity = capacity
@@ -173,6 +190,11 @@ pub fn Directory.reassign(edit self, meter: Meter, collector: Collector) -> Patc
   claim every other: Meter { other == meter or @lookup(other) == (old self).lookup(other) }
   claim if fails { identical(self, old self) }
   claim if succeeds {
+    not result.is_rebuild and @differs_in_one_group(old self, meter)
+  }
+
+  claim if succeeds { (old self).state().after(result.bytes) == @state() }
+  claim if succeeds {
     result.version == @version and @version.sequence == old @version.sequence + 1
   }
 
@@ -181,8 +203,8 @@ pub fn Directory.reassign(edit self, meter: Meter, collector: Collector) -> Patc
   header = @next_header()
   group = @forest.smaller_group(meter, edge, edit @walks) else panic("the graph has no cycle")
   @forest.set_collector(edge, collector)
-  difference = @cells.lookup(meter) ^ collector
-  @emit(flip_group(edit @cells, group, difference, header), is_rebuild: false)
+  bytes = flip_group(edit @cells, group, meter, collector, header, proof_only(@forest.meter_list()))
+  @emit(bytes, is_rebuild: false)
 }
 
 // Retires a meter, which makes room for another. No cell changes, so there's no patch.
@@ -191,7 +213,7 @@ pub fn Directory.remove(edit self, meter: Meter) fails Error {
   claim if succeeds { @lookup(meter) is none and @size() == (old self).size() - 1 }
   claim every other: Meter { other == meter or @lookup(other) == (old self).lookup(other) }
   claim if fails { identical(self, old self) }
-  claim identical(@cells, old @cells) and @version == old @version
+  claim identical(@cells, old @cells) and @state() == (old self).state()
 
   @forest.remove(@forest.find(meter) else fail :not_registered(meter))
   proof graph.subgraph_is_acyclic(@forest.layout, (old @forest).meter_list(), @forest.meter_list())
@@ -199,16 +221,66 @@ pub fn Directory.remove(edit self, meter: Meter) fails Error {
 
 // Returns the message that starts a relay at the current version, or lets one catch up to it.
 pub fn Directory.snapshot(self) -> List<u8> {
+  claim state_in(result) == @state()
+
   wire.encode_snapshot(Header { version: @version, history: @history }, @cells.image())
 }
 
-// Returns the patch that makes the same change at a relay.
-fn flip_group(edit arrays: Cells, group: [Cell], difference: u32, header: Header) -> List<u8> {
-  claim arrays.layout == old arrays.layout and arrays.width == old arrays.width
+// Gives a meter its collector by flipping the group beside it, and returns the patch that makes the
+// same change at a relay.
+fn flip_group(
+  edit arrays: Cells,
+  group: [Cell],
+  meter: Meter,
+  collector: Collector,
+  header: Header,
+  meters: ProofOnly<List<Meter>>,
+) -> List<u8> {
+  spec before = (old arrays).contents()
 
+  proved require is_group_beside(arrays.layout, meters, meter, group), fits(collector, arrays.width)
+  claim arrays.layout == old arrays.layout and arrays.width == old arrays.width
+  claim arrays.contents().lookup(meter) == collector
+  claim every other in meters {
+    other == meter or arrays.contents().lookup(other) == before.lookup(other)
+  }
+
+  claim differ_only_in(before, arrays.contents(), group)
+  claim wire.decode(result) is some(message)
+    and message.header == header
+    and changed_by(before, message.body) == arrays.contents()
+
+  difference = arrays.lookup(meter) ^ collector
+  proof cells.xor_fits(before.lookup(meter), collector, arrays.width)
   changed = if difference == 0 { group[..0] } else { group }
-  for cell in changed { arrays.flip(cell, difference) }
+  for at, cell in changed {
+    invariant arrays.contents() == flipped(before, changed[..at], difference)
+
+    arrays.flip(cell, difference)
+  }
+
+  proof protocol.flips_each_cell_once(before, changed, difference)
+  proof protocol.flip_changes_crossing_meter(before, changed, difference, meter)
+  prove before.lookup(meter) ^ difference == collector
+  prove every other in meters {
+    other == meter or arrays.contents().lookup(other) == before.lookup(other)
+  } by {
+    protocol.flip_changes_crossing_meter(before, changed, difference, other)
+  }
+
   wire.encode_group(header, difference, changed)
+}
+
+spec fn differ_only_in(before: Contents, after: Contents, group: [Cell]) -> Bool {
+  every cell in 0..before.values.size { group.has(cell) or after.value(cell) == before.value(cell) }
+}
+
+// The seeds are the same, and any cells that have changed are in one connected group.
+spec fn Directory.differs_in_one_group(self, before: Directory, meter: Meter) -> Bool {
+  @cells.layout == before.cells.layout and any group: Cut {
+    is_group_beside(@cells.layout, before.forest.meter_list(), meter, group.cells)
+      and differ_only_in(before.cells.contents(), @cells.contents(), group.cells)
+  }
 }
 
 // Moves the graph to new seeds, and returns the arrays that go with them.
@@ -218,6 +290,9 @@ fn rebuild(edit edges: Forest, capacity: Capacity, width: Width, edit seed_state
   claim is_acyclic(edges.layout, edges.meter_list())
   claim edges.meter_list() == (old edges).meter_list() and edges.collectors == old edges.collectors
   claim result.layout.array_size == array_size_for(capacity) and result.width == width
+  claim every id, meter in edges.meter_list() {
+    result.contents().lookup(meter) == edges.collectors[id]
+  }
 
   meters = edges.meters()
   array_size = array_size_for(capacity)

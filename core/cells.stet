@@ -115,6 +115,10 @@ pub spec fn Contents.with_flip(self, cell: Cell, difference: u32) -> Contents {
 
 pub fn fits(value: u32, width: Width) -> Bool { u64(value) >> width == 0 }
 
+pub proof fn xor_fits(a: u32, b: u32, width: Width) {
+  claim if fits(a, width) and fits(b, width) { fits(a ^ b, width) } by bits
+}
+
 // Packs the values that value_at gives for each cell in turn.
 pub inline fn Cells.filled_by(layout: Layout, width: Width, value_at: fn(Int) -> u32) -> Cells {
   spec all_fit = every cell in 0..layout.cell_count() { fits(value_at(cell), width) }

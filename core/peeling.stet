@@ -9,7 +9,7 @@ must not panic
 part proofs/peeling
 
 import splitmix
-import ./cells { ArraySize, Cell, Cells, Collector, Layout, Meter, Width, fits }
+import ./cells { ArraySize, Cell, Cells, Collector, Layout, Meter, Width, fits, xor_fits }
 import ./graph { are_distinct, far_end, is_acyclic, is_peeling_order, joins, touches }
 
 // How many items ahead a loop asks for the memory that it's going to need.

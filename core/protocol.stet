@@ -1,8 +1,9 @@
 // What each message means. Nothing here runs: headquarters is proved to emit messages that lead to
 // its own state, and a relay is proved to go where they lead.
 
-import ./cells { Cell, Contents, fits }
-import ./wire { Header }
+import ./cells { Cell, Contents, Meter, fits }
+import ./graph { Cut, are_distinct, crosses }
+import ./wire { Body, Header }
 
 // All that a relay knows. Headquarters has one too, beside its graph.
 pub spec data State { header: Header, contents: Contents }
@@ -20,14 +21,19 @@ pub spec fn State.after(self, patch: [u8]) -> State? {
   if not follows(message.header, @header) { return none }
 
   header = Header { version: message.header.version, history: wire.checksum_of(patch) }
-  match message.body {
+  State { header, contents: try changed_by(@contents, message.body) }
+}
+
+pub spec fn changed_by(contents: Contents, body: Body) -> Contents? {
+  opaque
+
+  match body {
     :snapshot(_) => none
-    :rebuild(image) => State { header, contents: image.contents() }
-    :group(group) if can_flip(@contents, group.cells(), group.difference) => State {
-      header,
-      contents: flipped(@contents, group.cells(), group.difference),
+    :rebuild(image) => image.contents()
+    :group(group) => {
+      if not can_flip(contents, group.cells(), group.difference) { return none }
+      flipped(contents, group.cells(), group.difference)
     }
-    :group(_) => none
   }
 }
 
@@ -48,4 +54,46 @@ pub spec fn flipped(contents: Contents, group: [Cell], difference: u32) -> Conte
 
   last = group.last() else return contents
   flipped(contents, group[..group.size - 1], difference).with_flip(last, difference)
+}
+
+// A cell that's listed twice would be flipped back.
+pub proof fn flips_each_cell_once(contents: Contents, group: [Cell], difference: u32) {
+  require are_distinct(group)
+  decreases group.size
+  claim every cell in 0..contents.values.size {
+    flipped(contents, group, difference).values[cell]
+      == contents.values[cell] ^ if group.has(cell) { difference } else { 0 }
+  }
+
+  if group.size > 0 {
+    flips_each_cell_once(contents, group[..group.size - 1], difference)
+  }
+}
+
+// A flip changes the collectors of just the meters that have one of their cells in the group.
+pub proof fn flip_changes_crossing_meter(
+  contents: Contents,
+  group: [Cell],
+  difference: u32,
+  meter: Meter,
+) {
+  spec is_changed = crosses(contents.layout, meter, Cut { cells: group })
+
+  require are_distinct(group), contents.values.size == contents.layout.cell_count()
+
+  claim flipped(contents, group, difference).lookup(meter)
+    == if is_changed { contents.lookup(meter) ^ difference } else { contents.lookup(meter) }
+
+  flips_each_cell_once(contents, group, difference)
+  xor_moves(
+    contents.value(contents.layout.end(meter, 0)),
+    contents.value(contents.layout.end(meter, 1)),
+    difference,
+  )
+}
+
+proof fn xor_moves(a: u32, b: u32, difference: u32) {
+  claim (a ^ difference) ^ b == (a ^ b) ^ difference
+    and a ^ (b ^ difference) == (a ^ b) ^ difference by bits
+  claim (a ^ difference) ^ (b ^ difference) == a ^ b by bits
 }

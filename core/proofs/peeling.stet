@@ -137,10 +137,6 @@ spec fn all_fit(nodes: [Node], width: Width) -> Bool {
   every node in nodes { fits(node.value, width) }
 }
 
-proof fn xor_fits(a: u32, b: u32, width: Width) {
-  claim if fits(a, width) and fits(b, width) { fits(a ^ b, width) } by bits
-}
-
 proof fn tally_fits(edges: Edges, turns: [Int], cell: Int, count: Int, width: Width) {
   require every collector in edges.collectors { fits(collector, width) }
   decreases count
