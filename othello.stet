@@ -6,6 +6,8 @@
 
 pub module
 
+must only panic explicitly
+
 import ./core/cells { ArraySize, Cell, Cells, Contents, fits }
 import ./core/forest { Forest, Walks }
 import ./core/graph { Cut, are_distinct, is_acyclic, is_group_beside }
@@ -90,6 +92,7 @@ pub fn Directory.new(settings: Settings, assignments: [(Meter, Collector)] = [])
   spec listed = assignments.map(((meter, _)) => meter)
   spec all_fit = every (_, collector) in assignments { fits(collector, settings.collector_bits) }
 
+  claim never panics
   claim succeeds == (assignments.size <= max_meters and all_fit and are_distinct(listed))
   claim if succeeds {
     every (meter, collector) in assignments { result.lookup(meter) == collector }
@@ -130,6 +133,8 @@ pub fn Directory.size(self) -> Size { @forest.size() }
 
 // Returns a meter's collector, or none if it isn't registered.
 pub fn Directory.lookup(self, meter: Meter) -> Collector? {
+  claim never panics
+  claim terminates
   claim (result is not none) == @forest.meter_list().has(meter)
   claim every id, other in @forest.meter_list() {
     other != meter or result == @forest.collectors[id]
@@ -143,6 +148,7 @@ pub fn Directory.lookup(self, meter: Meter) -> Collector? {
 // Registers a meter. If that would close a cycle, or there's no room for it, the directory is
 // rebuilt with new seeds.
 pub fn Directory.add(edit self, meter: Meter, collector: Collector) -> Patch fails Error {
+  claim never panics except [Directory.next_header]
   claim succeeds
     == (fits(collector, old @cells.width)
       and (old self).lookup(meter) is none
@@ -185,6 +191,8 @@ pub fn Directory.add(edit self, meter: Meter, collector: Collector) -> Patch fai
 
 // Moves a registered meter to a collector. This never needs a rebuild.
 pub fn Directory.reassign(edit self, meter: Meter, collector: Collector) -> Patch fails Error {
+  claim never panics except [Directory.next_header]
+  claim terminates
   claim succeeds == (fits(collector, old @cells.width) and (old self).lookup(meter) is not none)
   claim if succeeds { @lookup(meter) == collector and @size() == (old self).size() }
   claim every other: Meter { other == meter or @lookup(other) == (old self).lookup(other) }
@@ -209,6 +217,8 @@ pub fn Directory.reassign(edit self, meter: Meter, collector: Collector) -> Patc
 
 // Retires a meter, which makes room for another. No cell changes, so there's no patch.
 pub fn Directory.remove(edit self, meter: Meter) fails Error {
+  claim never panics
+  claim terminates
   claim succeeds == ((old self).lookup(meter) is not none)
   claim if succeeds { @lookup(meter) is none and @size() == (old self).size() - 1 }
   claim every other: Meter { other == meter or @lookup(other) == (old self).lookup(other) }
@@ -221,6 +231,8 @@ pub fn Directory.remove(edit self, meter: Meter) fails Error {
 
 // Returns the message that starts a relay at the current version, or lets one catch up to it.
 pub fn Directory.snapshot(self) -> List<u8> {
+  claim never panics
+  claim terminates
   claim state_in(result) == @state()
 
   wire.encode_snapshot(Header { version: @version, history: @history }, @cells.image())
@@ -305,7 +317,8 @@ fn rebuild(edit edges: Forest, capacity: Capacity, width: Width, edit seed_state
 }
 
 fn Directory.next_header(self) -> Header {
-  Header { version: Version { ..@version, sequence: @version.sequence + 1 }, history: @history }
+  sequence = @version.sequence.checked_add(1) else panic("a directory makes under 2^64 changes")
+  Header { version: Version { ..@version, sequence }, history: @history }
 }
 
 // Moves the directory on to the state that a relay will be in after this patch.

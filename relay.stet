@@ -2,8 +2,9 @@
 
 pub module
 
-// A relay reads bytes from the network, so nothing here may be able to crash it.
+// A relay reads bytes from the network, so nothing here may be able to crash or hang it.
 must not panic
+must terminate
 
 import ./core/cells { Cells, Collector, Meter, fits }
 import ./core/protocol { State, can_flip, flipped, state_in }

@@ -32,7 +32,7 @@ pub fn solve(
   edit seed_state: u64,
 ) -> Cells fails Duplicate {
   require meters.size == collectors.size, meters.size <= u32.max_value()
-  require every collector in collectors { fits(collector, width) }
+  proved require every collector in collectors { fits(collector, width) }
   claim succeeds == are_distinct(meters)
   claim if fails Duplicate { meter } { meters.has(meter) }
   claim if succeeds {
