@@ -1,0 +1,101 @@
+// Laws about a directory and a relay together. Each is a function that makes the real calls. This
+// file is only here for its proofs, and the package's users can't import it.
+
+import ./othello { Collector, Directory, Meter, Patch, Refusal, Relay }
+
+pub type Change = add(Meter, Collector) | reassign(Meter, Collector) | remove(Meter)
+
+// The relay sends every registered meter's readings to its current collector.
+spec fn agrees(relay: Relay, directory: Directory) -> Bool {
+  every meter: Meter {
+    if directory.lookup(meter) is some(collector) { relay.lookup(meter) == collector }
+  }
+}
+
+// Returns the change's patch, or none if it was a removal or was refused.
+fn make(edit directory: Directory, change: Change) -> Patch? {
+  claim if result is some(patch) {
+    (old directory).state().after(patch.bytes) == directory.state()
+  } else {
+    directory.state() == (old directory).state()
+  }
+
+  match change {
+    :add(meter, collector) => directory.add(meter, collector) catch _ { return none }
+    :reassign(meter, collector) => directory.reassign(meter, collector) catch _ { return none }
+    :remove(meter) => {
+      directory.remove(meter) catch _ {}
+      none
+    }
+  }
+}
+
+// A relay that starts from a snapshot and is given each patch refuses nothing, and then agrees with
+// the directory.
+pub fn follow_changes(edit directory: Directory, changes: [Change]) -> Relay fails Refusal {
+  claim succeeds and agrees(result, directory)
+
+  var relay = Relay.new(directory.snapshot())
+  for change in changes {
+    invariant relay.state() == directory.state()
+
+    if make(edit directory, change) is some(patch) { relay.apply(patch.bytes) }
+  }
+
+  relay
+}
+
+// Headquarters makes all of its changes, and only then do the patches arrive, with any of them
+// lost, repeated or out of order. The relay accepts exactly the ones that are next, and agrees with
+// the directory as it was after the last of those, which is returned too.
+pub fn follow_late(take start: Directory, changes: [Change], arrivals: [Size]) -> (Relay, Directory)
+    fails Refusal {
+  claim succeeds and agrees(result.0, result.1)
+
+  var directory = start, relay = Relay.new(directory.snapshot())
+  var stages: List<Directory> = [directory], patches = List<Patch>()
+  for change in changes {
+    invariant stages.size == patches.size + 1 and stages[patches.size].state() == directory.state()
+    invariant stages[0].state() == relay.state() and are_in_sequence(stages, patches)
+
+    if make(edit directory, change) is some(patch) {
+      patches.push(patch)
+      stages.push(directory)
+    }
+  }
+
+  var next: Size = 0
+  for arrival in arrivals {
+    invariant next < stages.size and relay.state() == stages[next].state()
+
+    patch = patches.get(arrival) else continue
+    if arrival == next {
+      relay.apply(patch.bytes)
+      next += 1
+    } else {
+      relay.apply(patch.bytes) catch _ { continue }
+      fail :gap  // The claim says that this line is never reached.
+    }
+  }
+
+  (relay, stages[next])
+}
+
+spec fn are_in_sequence(stages: [Directory], patches: [Patch]) -> Bool {
+  stages.size == patches.size + 1
+    and (every at, patch in patches {
+      stages[at].state().after(patch.bytes) == stages[at + 1].state()
+    })
+    and every at, stage in stages { stage.version.sequence == stages[0].version.sequence + at }
+}
+
+// Whatever a relay has been through, it accepts a snapshot unless it's further on, and then follows
+// the next change.
+pub fn catch_up_and_follow(edit relay: Relay, edit directory: Directory, change: Change)
+    fails Refusal {
+  claim succeeds == (old relay.version <= old directory.version)
+  claim if succeeds { agrees(relay, directory) }
+
+  relay.catch_up(directory.snapshot())
+  if make(edit directory, change) is some(patch) { relay.apply(patch.bytes) }
+}
