@@ -74,11 +74,20 @@ pub type Directory {
 }
   claim @forest.is_valid() and @forest.layout == @cells.layout
   claim is_acyclic(@forest.layout, @forest.meter_list())
-  claim @forest.size() <= @capacity and @cells.layout.array_size == array_size_for(@capacity)
+  claim @forest.size() <= @capacity
+  // There are 2.33 cells for each meter that there's room for.
+  claim 7 * @capacity <= 3 * @cells.layout.cell_count() <= 7 * @capacity + 6
   claim every collector in @forest.collectors { fits(collector, @cells.width) }
   // The arrays give every registered meter its collector.
   claim every id, meter in @forest.meter_list() {
     @cells.contents().lookup(meter) == @forest.collectors[id]
+  }
+  claim every pub method {
+    @cells.width == old @cells.width and @version.generation == old @version.generation
+  }
+  // It only grows when it's full.
+  claim every pub method {
+    @capacity == old @capacity or old @capacity < @size() <= @capacity <= @size() + @size() / 8 + 16
   }
 
 // What a relay knows once it has had every patch.
@@ -94,6 +103,17 @@ pub fn Directory.new(settings: Settings, assignments: [(Meter, Collector)] = [])
 
   claim never panics
   claim succeeds == (assignments.size <= max_meters and all_fit and are_distinct(listed))
+  claim if succeeds {
+    result.cells.width == settings.collector_bits
+      and result.size() == assignments.size
+      and result.version == Version { generation: settings.generation, sequence: 0 }
+  }
+
+  claim if succeeds {
+    result.capacity == settings.capacity
+      or result.capacity <= assignments.size + assignments.size / 8 + 16
+  }
+
   claim if succeeds {
     every (meter, collector) in assignments { result.lookup(meter) == collector }
   }

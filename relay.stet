@@ -161,4 +161,8 @@ fn flip_group(edit arrays: Cells, group: Group) fails Refusal {
 }
 
 // The bytes that the two arrays take.
-pub fn Relay.memory_size(self) -> Size { @cells.image().packed.size }
+pub fn Relay.memory_size(self) -> Size {
+  claim 0 <= 8 * result - @state().contents.values.size * @cells.width < 8
+
+  @cells.image().packed.size
+}

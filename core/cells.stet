@@ -113,7 +113,11 @@ pub spec fn Contents.with_flip(self, cell: Cell, difference: u32) -> Contents {
   Contents { ..self, values: @values.with_item_at(cell, @values[cell] ^ difference) }
 }
 
-pub fn fits(value: u32, width: Width) -> Bool { u64(value) >> width == 0 }
+pub fn fits(value: u32, width: Width) -> Bool {
+  claim result == (value < 1 << width)
+
+  u64(value) >> width == 0
+}
 
 pub proof fn xor_fits(a: u32, b: u32, width: Width) {
   claim if fits(a, width) and fits(b, width) { fits(a ^ b, width) } by bits
