@@ -343,6 +343,8 @@ fn Directory.next_header(self) -> Header {
 
 // Moves the directory on to the state that a relay will be in after this patch.
 fn Directory.emit(edit self, take bytes: List<u8>, is_rebuild: Bool) -> Patch {
+  proved require wire.is_sealed(bytes)
+
   @version = @next_header().version
   @history = wire.checksum_of(bytes)
   Patch { version: @version, is_rebuild, bytes }

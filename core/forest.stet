@@ -316,8 +316,7 @@ fn Forest.advance(
     invariant @is_partway(walk.visits, meter, start, own, at, below)
     decreases below
 
-    proof follow_edge(self, walk.visits, meter, start, own, at, below, id)
-    spec below = @stamps.of_edges[id]
+    spec before = walk.visits
     edge = @edges[id]
     if id != visit.via {
       (first, second) = @layout.cells_of(edge.meter)
@@ -326,6 +325,8 @@ fn Forest.advance(
       walk.visits.push(Visit { cell: neighbor, via: id, parent: proof_only(at) })
     }
 
+    proof follow_edge(self, before, walk.visits, meter, start, own, at, below, id)
+    spec below = @stamps.of_edges[id]
     id = edge.next[side]
   }
 

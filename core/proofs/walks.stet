@@ -133,9 +133,11 @@ proof fn begin_visit(forest: Forest, walk: Walk, meter: Meter, start: Cell, own:
   claim forest.is_partway(walk.visits, meter, start, own, walk.done, forest.stamps.next)
 }
 
+// `after` is the visits once the edge has been followed, or skipped as the way back.
 proof fn follow_edge(
   forest: Forest,
   visits: [Visit],
+  after: [Visit],
   meter: Meter,
   start: Cell,
   own: EdgeId,
@@ -153,20 +155,21 @@ proof fn follow_edge(
   require 0 <= at < visits.size, forest.is_partway(visits, meter, start, own, at, limit)
   require id < forest.size(),
     forest.leads_to(id, visits[at].cell, forest.side_of(visits[at].cell), limit)
+  require if id == visits[at].via {
+    identical(after, visits)
+  } else {
+    after.size == visits.size + 1
+      and identical(after[..visits.size], visits)
+      and after[visits.size].cell == far_end(layout, meters[id], visits[at].cell)
+      and after[visits.size].via == id
+      and after[visits.size].parent == at
+  }
 
-  claim forest.is_partway(
-    visits + next_visits(layout, meters[id], id, visits[at], at),
-    meter,
-    start,
-    own,
-    at,
-    forest.stamps.of_edges[id],
-  )
+  claim forest.is_partway(after, meter, start, own, at, forest.stamps.of_edges[id])
 
   visit = visits[at]
   stamps = forest.stamps.of_edges
   neighbor = far_end(layout, meters[id], visit.cell)
-  after = visits + next_visits(layout, meters[id], id, visit, at)
   unfold forest.is_partway(visits, meter, start, own, at, limit)
   prove touches(layout, meters[id], visit.cell)
   prove every other in 0..meters.size { other == id or meters[other] != meters[id] }
@@ -200,14 +203,6 @@ proof fn follow_edge(
   }
 
   unfold forest.is_partway(after, meter, start, own, at, stamps[id])
-}
-
-spec fn next_visits(layout: Layout, other: Meter, id: EdgeId, visit: Visit, at: Size) -> [Visit] {
-  if id == visit.via {
-    []
-  } else {
-    [Visit { cell: far_end(layout, other, visit.cell), via: id, parent: proof_only(at) }]
-  }
 }
 
 proof fn end_visit(forest: Forest, walk: Walk, meter: Meter, start: Cell, own: EdgeId, limit: Int) {
