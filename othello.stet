@@ -291,7 +291,6 @@ fn flip_group(
     arrays.flip(cell, difference)
   }
 
-  proof protocol.flips_each_cell_once(before, changed, difference)
   proof protocol.flip_changes_crossing_meter(before, changed, difference, meter)
   prove before.lookup(meter) ^ difference == collector
   prove every other in meters {

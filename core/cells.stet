@@ -137,7 +137,6 @@ pub inline fn Cells.filled_by(layout: Layout, width: Width, value_at: fn(Int) ->
   bytes.reserve_exact(size)
   for cell in 0..layout.cell_count() {
     invariant 0 <= pending_bits < 32 and 8 * bytes.size + pending_bits == cell * width
-    invariant if all_fit { pending >> pending_bits == 0 }
     invariant if all_fit {
       every done in 0..cell { is_written(bytes, pending, width, done, value_at(done)) }
     }
@@ -191,7 +190,6 @@ pub fn Cells.of(image: Image) -> Cells {
   bytes.reserve_exact(image.packed.size + padding)
   bytes.extend(image.packed)
   bytes.grow_by(padding, 0)
-  proof padding_is_ignored(bytes, image.packed, image.layout, image.width)
   Cells { layout: image.layout, width: image.width, bytes }
 }
 
@@ -207,7 +205,6 @@ pub fn Cells.load(edit self, image: Image) {
 pub fn Cells.image(self) -> Image {
   claim result.contents() == @contents()
 
-  proof padding_is_ignored(@bytes, @bytes[..@bytes.size - padding], @layout, @width)
   Image { layout: @layout, width: @width, packed: @bytes[..@bytes.size - padding] }
 }
 
@@ -224,10 +221,6 @@ pub fn Cells.lookup_all(self, meters: [Meter], edit collectors: [Collector]) {
   claim every at, meter in meters { collectors[at] == @contents().lookup(meter) }
 
   for start in 0..meters.size by batch_size {
-    invariant every at in 0..min(start, meters.size) {
-      collectors[at] == @contents().lookup(meters[at])
-    }
-
     end = min(start + batch_size, meters.size)
     @lookup_batch(meters[start..end], edit collectors[start..end])
   }
@@ -240,10 +233,6 @@ fn Cells.lookup_batch(self, meters: [Meter], edit collectors: [Collector]) {
 
   var firsts = [u32(0); batch_size], seconds = [u32(0); batch_size]
   for at, meter in meters {
-    invariant every done in 0..at {
-      firsts[done] == @layout.end(meters[done], 0) and seconds[done] == @layout.end(meters[done], 1)
-    }
-
     (first, second) = @layout.cells_of(meter)
     @bytes.prefetch(Int(first) * @width / 8)
     @bytes.prefetch(Int(second) * @width / 8)

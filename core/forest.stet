@@ -59,7 +59,6 @@ pub fn Forest.new(layout: Layout, meters: [Meter], take collectors: List<Collect
     stamps: proof_only(unlinked(0)),
   }
 
-  prove forest.meter_list() == meters
   forest.relink(layout)
   forest
 }
@@ -76,8 +75,6 @@ pub fn Forest.relink(edit self, layout: Layout) {
   @first_edges.reserve_exact(layout.cell_count())
   @first_edges.grow_by(layout.cell_count(), no_edge)
   for id in 0..@edges.size {
-    invariant @is_linked() and @layout == layout
-    invariant @meter_list() == (old self).meter_list() and @collectors == old @collectors
     invariant every other, stamp in @stamps.of_edges { (stamp > 0) == (other < id) }
 
     if @edges.get(id + lookahead) is some(later) {
@@ -302,16 +299,12 @@ fn Forest.advance(
 
   spec at = walk.done
   spec var below = @stamps.next
-  proof begin_visit(self, walk, meter, start, own)
   visit = walk.visits[walk.done]
   walk.done += 1
   side = @side_of(visit.cell)
   var id = @first_edges[visit.cell]
   while id != no_edge {
-    invariant walk.done == at + 1
-      and at < walk.visits.size
-      and walk.visits[at].cell == visit.cell
-      and walk.visits[at].via == visit.via
+    // The list runs from new to old, so the edges that are left are those stamped before `below`.
     invariant @leads_to(id, visit.cell, side, below)
     invariant @is_partway(walk.visits, meter, start, own, at, below)
     decreases below

@@ -99,13 +99,6 @@ pub proof fn acyclic_means_no_cycle(layout: Layout, meters: [Meter], trip: [Mete
 pub proof fn subgraph_is_acyclic(layout: Layout, meters: [Meter], fewer: [Meter]) {
   require is_acyclic(layout, meters), every meter in fewer { meters.has(meter) }
   claim is_acyclic(layout, fewer)
-
-  prove every meter in fewer { is_bridge(layout, fewer, meter) } by {
-    prove is_bridge(layout, meters, meter)
-    prove every cut: Cut {
-      if only_crosses(layout, meters, meter, cut) { only_crosses(layout, fewer, meter, cut) }
-    }
-  }
 }
 
 // The cells that are in just one of two cuts.
@@ -126,20 +119,13 @@ pub proof fn bridge_adds_no_cycle(layout: Layout, meters: [Meter], added: Meter,
   claim is_acyclic(layout, meters + [added])
 
   all = meters + [added]
-  prove only_crosses(layout, all, added, group)
-  prove is_bridge(layout, all, added)
 
   // If the new edge crosses an old edge's cut, the group can change sides.
   prove every meter in meters { is_bridge(layout, all, meter) } by {
-    prove is_bridge(layout, meters, meter)
     prove every cut: Cut {
       if only_crosses(layout, meters, meter, cut) { is_bridge(layout, all, meter) }
     } by {
-      if crosses(layout, added, cut) {
-        prove only_crosses(layout, all, meter, toggled(cut, group))
-      } else {
-        prove only_crosses(layout, all, meter, cut)
-      }
+      if crosses(layout, added, cut) { prove only_crosses(layout, all, meter, toggled(cut, group)) }
     }
   }
 }

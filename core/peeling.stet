@@ -47,9 +47,6 @@ pub fn solve(
 
   var nodes = List.filled(2 * array_size, Node {}), leaves = List<Cell>()
   loop {
-    invariant nodes.size == 2 * array_size and leaves.size <= nodes.size + 1
-    invariant every node in nodes { node == Node {} }
-
     first_seed = splitmix.next(edit seed_state)
     layout = Layout { array_size, first_seed, second_seed: splitmix.next(edit seed_state) }
     spec edges = Edges { layout, meters, collectors }
@@ -129,7 +126,6 @@ fn peel(
   var found = 0
   for cell, node in nodes {
     invariant 0 <= found and found + nodes[..cell].count(is_crowded) <= cell
-    invariant are_waiting(nodes, leaves, 0, found)
 
     leaves[found] = u32(cell)
     found += Int(node.degree == 1)
@@ -138,7 +134,6 @@ fn peel(
   var at = 0, peeled = 0
   spec var record = untouched(count)
   while at < found {
-    invariant leaves.size == nodes.size + 1 and 0 <= peeled <= at <= found
     invariant found + nodes.count(is_crowded) <= nodes.size
     invariant are_waiting(nodes, leaves, at, found) and all_fit(nodes, width)
     invariant record.order.size == peeled and is_record(edges, record, nodes, leaves)
@@ -190,8 +185,6 @@ fn assign_values(edit nodes: [Node], leaves: [Cell], width: ProofOnly<Width>) {
   }
 
   for at, cell in reverse leaves {
-    invariant all_fit(nodes, width)
-    invariant every other, node in nodes { node.neighbor == before[other].neighbor }
     invariant every turn in 0..at { nodes[leaves[turn]].value == before[leaves[turn]].value }
     invariant every turn in at..leaves.size {
       nodes[leaves[turn]].value ^ nodes[before[leaves[turn]].neighbor].value
@@ -203,7 +196,6 @@ fn assign_values(edit nodes: [Node], leaves: [Cell], width: ProofOnly<Width>) {
       nodes.prefetch(nodes[leaves[at - lookahead]].neighbor)
     }
 
-    proof xor_fits(nodes[cell].value, nodes[nodes[cell].neighbor].value, width)
     nodes[cell].value ^= nodes[nodes[cell].neighbor].value
   }
 }

@@ -11,7 +11,6 @@ proof fn load_gives_cell(bytes: [u8], width: Width, cell: Int) {
     == u32.wrap((bytes.load_le64(cell * width / 8) >> (cell * width % 8)) & ((u64(1) << width) - 1))
 
   bit = cell * width
-  unfold unpacked(bytes, width, cell)
   low_bits.load_matches(bytes, bit / 8)
   low_bits.number_is_in_word(bytes, 8 * (bit / 8), bit % 8, width)
 }
@@ -21,38 +20,8 @@ proof fn cell_has_bits(bytes: [u8], width: Width, cell: Int) {
     has_bit32(unpacked(bytes, width, cell), k) == (k < width and is_set(bytes, cell * width + k))
   }
 
-  word = low_bits.word_at(bytes, cell * width)
-  unfold unpacked(bytes, width, cell)
   low_bits.number_is_in_word(bytes, cell * width, 0, width)
   low_bits.word_at_matches(bytes, cell * width)
-  prove unpacked(bytes, width, cell) == u32.wrap(word & low_bits.low_mask(width))
-  mask_keeps_low_bits(word, width)
-}
-
-proof fn mask_keeps_low_bits(word: u64, width: Width) {
-  claim every k in 0..32 {
-    has_bit32(u32.wrap(word & low_bits.low_mask(width)), k) == (k < width and has_bit(word, k))
-  } by bits
-}
-
-proof fn same_bits_are_equal(a: u32, b: u32) {
-  claim if every k in 0..32 { has_bit32(a, k) == has_bit32(b, k) } { a == b } by bits
-}
-
-proof fn xor_flips_bit(a: u32, b: u32, k: Int) {
-  require 0 <= k < 32
-  claim has_bit32(a ^ b, k) == (has_bit32(a, k) != has_bit32(b, k)) by bits
-}
-
-proof fn high_bit_is_clear(value: u32, width: Width, k: Int) {
-  require fits(value, width), width <= k
-  claim not has_bit32(value, k)
-}
-
-proof fn shifted_xor_flips_bit(word: u64, difference: u32, shift: Int, k: Int) {
-  require 0 <= shift < 8, 0 <= k < 64
-  claim has_bit(word ^ (u64(difference) <<% shift), k)
-    == (has_bit(word, k) != has_bit32(difference, k - shift)) by bits
 }
 
 spec fn has_flipped_bits(before: [u8], after: [u8], start: Int, difference: u32) -> Bool {
@@ -75,15 +44,6 @@ proof fn store_flips_bits(before: [u8], after: [u8], start: Int, difference: u32
   word = before.load_le64(at)
   low_bits.load_matches(before, at)
   low_bits.stored_word_matches(word ^ (u64(difference) <<% (start % 8)), after, at)
-  prove every bit in 0..8 * before.size {
-    is_set(after, bit) == (is_set(before, bit) != has_bit32(difference, bit - start))
-  } by {
-    if 8 * at <= bit < 8 * at + 64 {
-      shifted_xor_flips_bit(word, difference, start % 8, bit - 8 * at)
-    } else {
-      prove after[bit / 8] == before[bit / 8]
-    }
-  }
 }
 
 proof fn flipped_bits_flip_cell(
@@ -99,43 +59,11 @@ proof fn flipped_bits_flip_cell(
   claim unpacked(after, width, other)
     == unpacked(before, width, other) ^ (if other == cell { difference } else { 0 })
 
-  was = unpacked(before, width, other)
-  now = unpacked(after, width, other)
-  change: u32 = if other == cell { difference } else { 0 }
   cell_has_bits(before, width, other)
   cell_has_bits(after, width, other)
   prove other == cell
     or other * width + width <= cell * width
     or cell * width + width <= other * width
-  prove every k in 0..32 { has_bit32(now, k) == has_bit32(was ^ change, k) } by {
-    xor_flips_bit(was, change, k)
-    if k >= width {
-      high_bit_is_clear(difference, width, k)
-    } else {
-      if other > cell {
-        high_bit_is_clear(difference, width, other * width + k - cell * width)
-      }
-
-      prove has_bit32(difference, other * width + k - cell * width) == has_bit32(change, k)
-    }
-  }
-
-  same_bits_are_equal(now, was ^ change)
-}
-
-proof fn padding_is_ignored(padded: [u8], packed: [u8], layout: Layout, width: Width) {
-  require packed.size == packed_size(layout, width), packed.is_prefix_of(padded)
-  claim all_unpacked(padded, width, layout.cell_count())
-    == all_unpacked(packed, width, layout.cell_count())
-
-  prove every cell in 0..layout.cell_count() {
-    unpacked(padded, width, cell) == unpacked(packed, width, cell)
-  } by {
-    prove (cell + 1) * width <= layout.cell_count() * width
-    low_bits.slice_has_same_number(padded, 0, packed.size, cell * width, width)
-    unfold unpacked(padded, width, cell)
-    unfold unpacked(packed, width, cell)
-  }
 }
 
 // While cells are being packed, their bits are in some bytes and then in a pending word.
@@ -149,12 +77,6 @@ spec fn is_written(bytes: [u8], pending: u64, width: Width, cell: Int, value: u3
   every k in 0..width {
     is_set_so_far(bytes, pending, cell * width + k) == has_bit32(value, k)
   }
-}
-
-proof fn shifted_or_sets_bit(word: u64, count: Int, value: u32, k: Int) {
-  require 0 <= count < 32, word >> count == 0, 0 <= k < 64
-  claim has_bit(word | (u64(value) <<% count), k)
-    == if k < count { has_bit(word, k) } else { has_bit32(value, k - count) } by bits
 }
 
 proof fn append_writes_cell(
@@ -184,15 +106,7 @@ proof fn append_writes_cell(
 
   prove every k in 0..64 {
     has_bit(after, k) == if k < count { has_bit(pending, k) } else { has_bit32(value, k - count) }
-  } by {
-    shifted_or_sets_bit(pending, count, value, k)
   }
-
-  prove every bit in 0..cell * width {
-    is_set_so_far(bytes, after, bit) == is_set_so_far(bytes, pending, bit)
-  }
-
-  prove every done in 0..cell { done * width + width <= cell * width }
 }
 
 proof fn flush_keeps_bit(bytes: [u8], pending: u64, flushed: [u8], bit: Int) {
@@ -202,24 +116,12 @@ proof fn flush_keeps_bit(bytes: [u8], pending: u64, flushed: [u8], bit: Int) {
   claim is_set_so_far(flushed, pending >> 32, bit) == is_set_so_far(bytes, pending, bit)
 
   k = bit - 8 * bytes.size
-  if 0 <= k < 32 {
-    prove flushed[bit / 8] == u8.wrap(pending >> (8 * (k / 8))) by { cases k / 8 }
-    byte_has_bit(pending, k)
-  } else if k >= 32 {
-    shift_moves_bit(pending, k)
-  } else if bit >= 0 {
-    prove flushed[bit / 8] == bytes[bit / 8]
-  }
+  if 0 <= k < 32 { byte_has_bit(pending, k) }
 }
 
 proof fn byte_has_bit(word: u64, k: Int) {
   require 0 <= k < 64
   claim (Int(u8.wrap(word >> (8 * (k / 8))) >> (k % 8)) % 2 == 1) == has_bit(word, k) by bits
-}
-
-proof fn shift_moves_bit(word: u64, k: Int) {
-  require k >= 32
-  claim has_bit(word >> 32, k - 32) == has_bit(word, k)
 }
 
 proof fn flush_keeps_cells(bytes: [u8], pending: u64, flushed: [u8], width: Width) {
@@ -255,16 +157,4 @@ proof fn written_cell_reads_back(
 
   cell_has_bits(padded, width, cell)
   unfold is_written(bytes, pending, width, cell, value)
-  prove every k in 0..32 {
-    has_bit32(unpacked(padded, width, cell), k) == has_bit32(value, k)
-  } by {
-    if k >= width {
-      high_bit_is_clear(value, width, k)
-    } else {
-      prove padded[(cell * width + k) / 8] == bytes[(cell * width + k) / 8]
-      prove is_set_so_far(bytes, pending, cell * width + k) == has_bit32(value, k)
-    }
-  }
-
-  same_bits_are_equal(unpacked(padded, width, cell), value)
 }

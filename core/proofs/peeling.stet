@@ -214,10 +214,8 @@ proof fn leaf_has_one_edge(
     and nodes[cell].neighbor != cell
     and nodes[nodes[cell].neighbor].degree > 0
 
-  unfold is_record(edges, record, nodes, leaves)
   tally_of_one(edges, record.turns, cell, edges.meters.size)
   tally_of_none(edges, record.turns, nodes[cell].neighbor, edges.meters.size)
-  prove remains_at(edges, record.turns, id, nodes[cell].neighbor)
 }
 
 spec fn without_leaf(nodes: [Node], cell: Cell) -> [Node] {
@@ -260,24 +258,12 @@ proof fn peeling_keeps_record(
 
   after = record.with_peeled(id)
   leaf_has_one_edge(edges, record, nodes, leaves, cell)
-  unfold is_record(edges, record, nodes, leaves)
   prove every other, node in new_nodes {
     total = tally(edges, after.turns, other, edges.meters.size)
     if node.degree == 0 { total.degree == 0 } else { is_tally(node, total) }
   } by {
     tally_without(edges, record.turns, id, peeled, other, edges.meters.size)
   }
-
-  prove every turn in 0..peeled {
-    leaves[turn] != cell and leaves[turn] != nodes[cell].neighbor
-  }
-
-  prove every turn in 0..peeled + 1 {
-    hangs_by(edges, new_nodes, new_leaves[turn], after.order[turn])
-      and new_nodes[new_leaves[turn]].degree == 0
-  }
-
-  unfold is_record(edges, after, new_nodes, new_leaves)
 }
 
 // No leaf is listed twice, and none hangs from itself or from an earlier one.
@@ -308,25 +294,10 @@ proof fn full_record_is_fully_peeled(edges: Edges, record: Record, nodes: [Node]
 
   claim count <= leaves.size and is_fully_peeled(edges, nodes, leaves[..count])
 
-  unfold is_record(edges, record, nodes, leaves)
-  count_range(record.turns, turn => turn < 0)
   in_order = record.order.map(id => edges.meters.get(id) else 0)
-  prove every turn in 0..count { in_order[turn] == edges.meters[record.order[turn]] }
+
+  // No edge remains, so each one has a place in the order.
   prove every id, turn in record.turns { 0 <= turn < count and in_order[turn] == edges.meters[id] }
-  prove is_peeling_order(edges.layout, in_order, leaves[..count])
   graph.peeled_graph_is_acyclic(edges.layout, in_order, leaves[..count])
-  prove every id, meter in edges.meters {
-    in_order[record.turns[id]] == meter and in_order.has(meter)
-  }
-
   graph.subgraph_is_acyclic(edges.layout, in_order, edges.meters)
-  prove every j in 0..count {
-    every i in 0..j {
-      record.turns[i] != record.turns[j] and edges.meters[i] != edges.meters[j]
-    }
-  }
-
-  prove every id in 0..count {
-    hangs_by(edges, nodes, leaves[..count][record.turns[id]], id)
-  }
 }

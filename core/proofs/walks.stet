@@ -128,11 +128,6 @@ spec fn Forest.is_partway(
     }
 }
 
-proof fn begin_visit(forest: Forest, walk: Walk, meter: Meter, start: Cell, own: EdgeId) {
-  require forest.is_valid(), forest.is_walk(walk, meter, start, own), walk.done < walk.visits.size
-  claim forest.is_partway(walk.visits, meter, start, own, walk.done, forest.stamps.next)
-}
-
 // `after` is the visits once the edge has been followed, or skipped as the way back.
 proof fn follow_edge(
   forest: Forest,
@@ -168,41 +163,18 @@ proof fn follow_edge(
   claim forest.is_partway(after, meter, start, own, at, forest.stamps.of_edges[id])
 
   visit = visits[at]
-  stamps = forest.stamps.of_edges
   neighbor = far_end(layout, meters[id], visit.cell)
-  unfold forest.is_partway(visits, meter, start, own, at, limit)
-  prove touches(layout, meters[id], visit.cell)
-  prove every other in 0..meters.size { other == id or meters[other] != meters[id] }
-  prove every other in 0..meters.size {
-    if stamps[id] <= stamps[other] < limit and touches(layout, meters[other], visit.cell) {
-      other == id
-    }
-  }
 
   prove every cell in cells_in(visits) { cells_in(after).has(cell) }
-  if id == visit.via {
-    if at > 0 { prove cells_in(visits)[visit.parent] == neighbor }
-    prove forest.is_followed(visits, meter, visit.cell, meters[id])
-    prove after == visits
-  } else {
-    prove graph.is_bridge(layout, meters, meters[id])
-    if meters[id] == meter {
-      tree_has_one_end_of_bridge(layout, meters, visits, meter, 0, at)
-    }
-
-    prove meters[id] != meter
-    prove every later in 1..visits.size { visits[later].via != id }
+  if id != visit.via {
+    // The edge isn't the meter's own or one of the tree's, so it leads to a new cell.
     prove is_tree(layout, meters, visits, meters[id])
     prove every other in 0..visits.size { visits[other].cell != neighbor } by {
       tree_has_one_end_of_bridge(layout, meters, visits, meters[id], at, other)
     }
 
-    prove cells_in(after)[visits.size] == neighbor
-    prove forest.are_visits(after, meter, start, own)
     prove forest.are_done(after, meter, at)
   }
-
-  unfold forest.is_partway(after, meter, start, own, at, stamps[id])
 }
 
 proof fn end_visit(forest: Forest, walk: Walk, meter: Meter, start: Cell, own: EdgeId, limit: Int) {
@@ -220,11 +192,7 @@ proof fn end_visit(forest: Forest, walk: Walk, meter: Meter, start: Cell, own: E
 
   claim forest.is_walk(walk, meter, start, own)
 
-  unfold forest.is_partway(walk.visits, meter, start, own, at, limit)
   pigeonhole_in_range(walk.visits, visit => Int(visit.cell), 0, forest.layout.cell_count())
-  prove every other in forest.meter_list() {
-    forest.is_followed(walk.visits, meter, walk.visits[at].cell, other)
-  }
 }
 
 proof fn finished_walk_is_group(
@@ -249,24 +217,12 @@ proof fn finished_walk_is_group(
   }
 
   if group.find_where(cell => cell == layout.end(meter, 1 - side)) is some(at) {
-    all = meters + [meter]
-    prove is_tree(layout, all, walk.visits, meter)
+    // The tree joins the meter's two cells, so its edge isn't a bridge and can't become one.
+    prove is_tree(layout, meters + [meter], walk.visits, meter)
     if graph.is_bridge(layout, meters, meter) {
       tree_has_one_end_of_bridge(layout, meters, walk.visits, meter, 0, at)
     }
-
-    if graph.is_bridge(layout, all, meter) {
-      tree_has_one_end_of_bridge(layout, all, walk.visits, meter, 0, at)
-    }
-
-    prove all[meters.size] == meter
   } else {
-    prove group[0] == layout.end(meter, side)
     prove only_crosses(layout, meters, meter, Cut { cells: group })
-    prove every at in 1..group.size {
-      joins(layout, meters[walk.visits[at].via], group[at], group[walk.visits[at].parent])
-    }
-
-    prove graph.is_connected(layout, meters, meter, group)
   }
 }
