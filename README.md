@@ -56,14 +56,28 @@ bench/main.stet measured these on one core of a server, with 10-bit collectors.
 | `Relay.apply`, with no rebuild | 50 ns | 85 ns |
 
 ## What's proved
-- No message or meter number can crash a relay, short of running out of memory. A single lookup allocates nothing.
-- A relay accepts a patch only if it has the relay's generation and the very next sequence number, and then moves on to that number. A snapshot never takes it back to an earlier version.
+These hold for any meters, collectors, seeds and sizes. proved.stet has the laws about a directory and a relay together, and core/protocol.stet says what each message means.
+
+- **After each patch, a relay sends every registered meter to its current collector.** That covers the whole way, from the graph through the bytes of a snapshot or a patch to the relay's packed arrays, and it includes rebuilds. `lookup_all` gives the same answers as `lookup`.
+- A relay accepts the patch that's next. If a directory's patches are lost, repeated or reordered, it refuses all of the others, and keeps the right answers for the version that it has reached. It never accepts a patch with the wrong generation, sequence number, history or checksum.
+- A relay accepts a directory's snapshot unless it's at a later version, and can then follow that directory. It never goes back to an earlier version.
 - A message that a relay refuses, or a change that headquarters refuses, changes nothing.
-- Each addition or reassignment raises the directory's sequence number by exactly one. A removal changes neither that number nor any cell.
+- A directory acts like a map from meters to collectors: a change affects its own meter and no other. It's refused only if the collector is too large, the meter is already registered (or for `reassign` and `remove`, isn't), or there would be more than 2^30 meters, and then it always is.
+- The graph never has a cycle. An addition rebuilds exactly when it would close one or there's no room. Any other addition, and any reassignment, only changes cells in one connected group beside the meter.
+- Each addition or reassignment raises the sequence number by exactly one. A removal changes neither that number nor any cell.
+- The arrays have 2.33 cells for each meter that there's room for, rounded up. A directory only grows when it's full, and then by at most an eighth plus 16.
+- No message or meter number can crash or hang a relay, and a single lookup allocates nothing. No call can crash headquarters, until a directory has made 2^64 - 1 changes. Its calls all end, apart from the search for seeds below.
+
+## Where the proofs stop
+- **The search for seeds,** in `Directory.new` and in a rebuild, isn't proved to end. It draws seeds until they give no cycle, and about half do. It also relies on spotting a meter that's listed twice, which is only tested.
+- **Damage and divergence are detected by 32-bit checksums.** It's proved that a relay compares them, but about one in four billion randomly damaged messages or diverged histories would match, and a forger can always make one match.
+- Running out of memory isn't covered, and nor is what a relay answers for a meter that isn't registered, beyond that it fits in `collector_bits`.
+- The proofs rely on the claims of Stet's own libraries.
 
 ## What's only tested
-- Every registered meter resolves to its current collector after each patch. That's compared with a plain map, tried over a link that loses, repeats, reorders and damages messages, and checked for 3.6 million meters in test/millions.stet.
-- A relay accepts the patch that's next, and refuses one that's damaged or comes from a directory that has diverged. Both of those refusals rest on a 32-bit checksum.
-- The graph has no cycle, a change alters one connected group of cells, and there's a rebuild exactly when an addition closes a cycle or finds no room. Those are compared with a plain graph.
-- A relay needs 2.33 cells for each meter that there's room for, and patches average under 40 bytes.
-- Headquarters refuses just the changes that it should. Its indexes and sums are checked at run time.
+- A patch that's cut short or has a flipped bit is refused, and so is one from a directory that has diverged. tests/link.tests runs relays on a link that loses, repeats, reorders and damages messages.
+- Each refusal gives the right reason, such as `:stale` and not `:gap`.
+- The hash functions and the messages' bytes are the ones that relays in the field expect. The proofs show that both sides of this package agree, and examples that were worked by hand fix the format.
+- A change flips the smaller of the two groups, patches average under 40 bytes, and rebuilds are rare and use new seeds. test/millions.stet checks the sizes, and every meter, with 3.6 million of them.
+- A directory starts with the room that `Settings.capacity` asks for, or else with an eighth to spare.
+- A relay holds no more than its arrays and one message, even during a rebuild. test/memory.stet measures that.
