@@ -65,11 +65,11 @@ These hold for any meters, collectors, seeds and sizes. proved.stet has the laws
 - A directory acts like a map from meters to collectors: a change affects its own meter and no other. It's refused only if the collector is too large, the meter is already registered (or for `reassign` and `remove`, isn't), or there would be more than 2^30 meters, and then it always is.
 - The graph never has a cycle. An addition rebuilds exactly when it would close one or there's no room. Any other addition, and any reassignment, only changes cells in one connected group beside the meter.
 - Each addition or reassignment raises the sequence number by exactly one. A removal changes neither that number nor any cell.
-- The arrays have 2.33 cells for each meter that there's room for, rounded up. A directory only grows when it's full, and then by at most an eighth plus 16.
-- No message or meter number can crash or hang a relay, and a single lookup allocates nothing. No call can crash headquarters, until a directory has made 2^64 - 1 changes. Its calls all end, apart from the search for seeds below.
+- The arrays have 2.33 cells for each meter that there's room for, and at most two more. A directory only grows when it's full, and then has room for at most an eighth more meters than it holds, plus 16.
+- No message or meter number can crash or hang a relay, and a single lookup allocates nothing. No call can crash headquarters, until a directory has made 2^64 - 1 changes. Its `lookup`, `reassign`, `remove` and `snapshot` always end.
 
 ## Where the proofs stop
-- **The search for seeds,** in `Directory.new` and in a rebuild, isn't proved to end. It draws seeds until they give no cycle, and about half do. It also relies on spotting a meter that's listed twice, which is only tested.
+- **`Directory.new` and `add` aren't proved to end,** since they may draw seeds until those give no cycle, and about half do. Their searches of the graph and each round of peeling are proved to end. A meter that's listed twice is never accepted, but that the draws stop for it is only tested.
 - **Damage and divergence are detected by 32-bit checksums.** It's proved that a relay compares them, but about one in four billion randomly damaged messages or diverged histories would match, and a forger can always make one match.
 - Running out of memory isn't covered, and nor is what a relay answers for a meter that isn't registered, beyond that it fits in `collector_bits`.
 - The proofs rely on the claims of Stet's own libraries.
