@@ -168,7 +168,7 @@ pub fn Directory.lookup(self, meter: Meter) -> Collector? {
 // Registers a meter. If that would close a cycle, or there's no room for it, the directory is
 // rebuilt with new seeds.
 pub fn Directory.add(edit self, meter: Meter, collector: Collector) -> Patch fails Error {
-  claim never panics except [Directory.next_header]
+  claim never panics except [out_of_sequence_numbers]
   claim succeeds
     == (fits(collector, old @cells.width)
       and (old self).lookup(meter) is none
@@ -211,7 +211,7 @@ pub fn Directory.add(edit self, meter: Meter, collector: Collector) -> Patch fai
 
 // Moves a registered meter to a collector. This never needs a rebuild.
 pub fn Directory.reassign(edit self, meter: Meter, collector: Collector) -> Patch fails Error {
-  claim never panics except [Directory.next_header]
+  claim never panics except [out_of_sequence_numbers]
   claim terminates
   claim succeeds == (fits(collector, old @cells.width) and (old self).lookup(meter) is not none)
   claim if succeeds { @lookup(meter) == collector and @size() == (old self).size() }
@@ -336,8 +336,15 @@ fn rebuild(edit edges: Forest, capacity: Capacity, width: Width, edit seed_state
 }
 
 fn Directory.next_header(self) -> Header {
-  sequence = @version.sequence.checked_add(1) else panic("a directory makes under 2^64 changes")
+  sequence = @version.sequence.checked_add(1) else out_of_sequence_numbers(@version)
   Header { version: Version { ..@version, sequence }, history: @history }
+}
+
+// This is the one panic that a change's claims allow, so its `require` says when it can happen.
+fn out_of_sequence_numbers(version: Version) -> never {
+  proved require version.sequence == u64.max_value()
+
+  panic("a directory makes under 2^64 changes")
 }
 
 // Moves the directory on to the state that a relay will be in after this patch.
