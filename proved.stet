@@ -3,6 +3,9 @@
 
 import ./othello { Collector, Directory, Meter, Patch, Refusal, Relay }
 
+// The directory's claims say that it takes up to max_meters, so they'd still hold if that shrank.
+claim othello.max_meters == 1 << 30
+
 pub type Change = add(Meter, Collector) | reassign(Meter, Collector) | remove(Meter)
 
 // The relay sends every registered meter's readings to its current collector.
