@@ -1,7 +1,10 @@
 # Notes
 
 ## Open questions
-- **What should a relay do with a reading from a meter that isn't registered?** It stores no meter numbers, so it can't tell. It returns an arbitrary number, and the collector has to reject a meter that isn't its own.
+- **Can a restart ever get a generation that isn't higher, as when it's the time and the clock is set back?** We assume not. With a lower one, relays refuse every patch and snapshot as stale, which looks like a harmless repeat, and misdirect readings until they're started again with `Relay.new`. With the same one, they do so until its sequence passes theirs. A relay can't tell those messages from late ones. The alternative is for headquarters to save a counter, or to ask relays for their versions before it starts.
+- **Should a patch carry its length, so that rule 3 holds for every cut?** Today only the checksum shows that a small patch was cut, and up to one cut in four billion passes it. The relay then flips part of a group, misdirects other meters, and calls the whole patch stale, until the next one is refused as diverged. A length would rule that out, though not other damage, which has the same odds. It would add up to 4 bytes to each patch, and every relay would need an update for the new format.
+- **Can anyone hostile choose meter numbers?** We assume not. Any snapshot gives away the current seeds and all later ones. With those, two chosen meters force a rebuild, and in a directory of a million, 10,000 of them made one `add` take three and a half minutes. The alternative is secret seeds, drawn from a key in `Settings`, with a keyed hash and messages that are kept private.
+- **What should a relay do with a reading from a meter that isn't registered?** It stores no meter numbers, so it can't tell. It returns an arbitrary number, and the collector has to reject a meter that isn't its own. Those numbers aren't spread evenly: in a new directory, over a third of them are 0. The alternative is a few check bits in each cell, which would catch most such meters and cost memory.
 - **Can the link to the relays be trusted?** We assume that it may lose, repeat, reorder or damage a message, but that nobody forges one. Messages have a checksum and no signature.
 
 ## Rules that must always hold
@@ -19,5 +22,5 @@
 - Adding a meter that's already registered is refused, even with the same collector, and so is listing one twice at the start.
 - A directory starts with room for an eighth more meters than it has, plus 16, unless `Settings.capacity` gives enough. When it's full, it grows by the same rule. It never shrinks, and holds at most 2^30 meters, since cells are numbered in 32 bits.
 - `collector_bits` is fixed for a directory's life. To change it, make a new directory with a higher generation.
-- Headquarters saves nothing. After a restart, it makes a new directory from its own records, and relays need a snapshot of that. If its generation isn't higher, relays that are further on refuse its messages as stale, and have to be started again with `Relay.new`.
-- The seeds follow from the generation, so the same calls give the same messages. They aren't secret, and someone who can choose meter numbers can force rebuilds.
+- Headquarters saves nothing. After a restart, it makes a new directory from its own records, and relays need a snapshot of that.
+- The seeds follow from the generation, so the same calls give the same messages.

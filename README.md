@@ -7,7 +7,8 @@ Headquarters keeps a `Directory`, and each change to it returns a patch of about
 import utility/othello { Directory, Relay, Settings }
 
 fn main() {
-  // At headquarters. The generation has to be higher after each restart.
+  // At headquarters. The generation has to be higher after each restart, or relays drop patches
+  // as stale. If your clock can be set back, use a counter that you save.
   settings = Settings { collector_bits: 10, generation: u64(Clock.now().ms()) }
   var directory = Directory.new(settings, [(4_000_000_001, 7), (4_000_000_002, 8)])
   snapshot = directory.snapshot()
@@ -41,6 +42,8 @@ demo/main.stet is a longer example, which `stet build demo/main.stet -o tmp/demo
 | `apply(patch)` | Applies the next patch whole, or refuses it as `:stale`, `:gap`, `:diverged`, `:damaged` or `:wrong_kind`. |
 | `catch_up(snapshot)` | Jumps to a snapshot, unless it's older than the relay. |
 
+A relay only notices a lost patch when a later one arrives. To notice sooner, compare `relay.version` with `directory.version` from time to time.
+
 The messages' format is at the top of core/wire.stet. They have a checksum but no signature, so use a link that you trust. A relay needs memory for its arrays and for the message that it's applying, which is twice the arrays during a rebuild.
 
 ## Speed
@@ -60,7 +63,7 @@ These hold for any meters, collectors, seeds and sizes. proved.stet has the laws
 
 - **After each patch, a relay sends every registered meter to its current collector.** That covers the whole way, from the graph through the bytes of a snapshot or a patch to the relay's packed arrays, and it includes rebuilds. `lookup_all` gives the same answers as `lookup`.
 - A relay accepts the patch that's next. If a directory's patches are lost, repeated or reordered, it refuses all of the others, and keeps the right answers for the version that it has reached. It never accepts a patch with the wrong generation, sequence number, history or checksum.
-- A relay accepts a directory's snapshot unless it's at a later version, and can then follow that directory. It never goes back to an earlier version.
+- A relay accepts a directory's snapshot unless the relay is already at a later version, and can then follow that directory. It never goes back to an earlier version.
 - A message that a relay refuses, or a change that headquarters refuses, changes nothing.
 - A directory acts like a map from meters to collectors: a change affects its own meter and no other. It's refused only if the collector is too large, the meter is already registered (or for `reassign` and `remove`, isn't), or there would be more than 2^30 meters, and then it always is.
 - The graph never has a cycle. An addition rebuilds exactly when it would close one or there's no room. Any other addition, and any reassignment, only changes cells in one connected group beside the meter.
@@ -69,13 +72,13 @@ These hold for any meters, collectors, seeds and sizes. proved.stet has the laws
 - No message or meter number can crash or hang a relay, and a single lookup allocates nothing. No call can crash headquarters, until a directory has made 2^64 - 1 changes. Its `lookup`, `reassign`, `remove` and `snapshot` always end.
 
 ## Where the proofs stop
-- **`Directory.new` and `add` aren't proved to end,** since they may draw seeds until those give no cycle, and about half do. Their searches of the graph and each round of peeling are proved to end. A meter that's listed twice is never accepted, but that the draws stop for it is only tested.
-- **Damage and divergence are detected by 32-bit checksums.** It's proved that a relay compares them, but about one in four billion randomly damaged messages or diverged histories would match, and a forger can always make one match.
+- **`Directory.new` and `add` aren't proved to end,** since they may draw seeds until those give no cycle, and about half do. Someone who can choose meter numbers can spoil each draw in advance, and make one call take minutes. Those calls' searches of the graph and each round of peeling are proved to end. A meter that's listed twice is never accepted, but that the draws stop for it is only tested.
+- **Damage and divergence are detected by 32-bit checksums.** It's proved that a relay compares them, but about one in four billion damaged messages, cut patches or diverged histories would match, and a forger can always make one match. The relay may then give wrong answers until it catches up.
 - Running out of memory isn't covered, and nor is what a relay answers for a meter that isn't registered, beyond that it fits in `collector_bits`.
 - The proofs rely on the claims of Stet's own libraries.
 
 ## What's only tested
-- A patch that's cut short or has a flipped bit is refused, and so is one from a directory that has diverged. tests/link.tests runs relays on a link that loses, repeats, reorders and damages messages.
+- Short of such a match, a patch that's cut short or has a flipped bit is refused, and so is one from a directory that has diverged. tests/link.tests runs relays on a link that loses, repeats, reorders and damages messages.
 - Each refusal gives the right reason, such as `:stale` and not `:gap`.
 - The hash functions and the messages' bytes are the ones that relays in the field expect. The proofs show that both sides of this package agree, and examples that were worked by hand fix the format.
 - A change flips the smaller of the two groups, patches average under 40 bytes, and rebuilds are rare and use new seeds. test/millions.stet checks the sizes, and every meter, with 3.6 million of them.

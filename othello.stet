@@ -33,7 +33,8 @@ pub data Settings {
   collector_bits: Width,
 
   // This has to be higher each time that headquarters makes a directory, as it does after a
-  // restart, so that relays can tell the new one's messages from the old one's. The time will do.
+  // restart, so that relays can tell the new one's messages from the old one's. If it's lower, they
+  // refuse them all as stale. So the time will do only if the clock is never set back.
   generation: u64,
 
   // How many meters to make room for. If that's none, or too few for those that the directory
