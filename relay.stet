@@ -14,11 +14,12 @@ pub type Version = wire.Version
 
 // Why a relay refused a message. A refused message changes nothing.
 pub type Refusal =
-  | damaged     // It's cut short or corrupt. Ask for it again.
-  | wrong_kind  // It's a snapshot where a patch was needed, or the other way around.
-  | stale       // The relay is already past it. Drop it.
-  | gap         // The relay has missed something before it. Ask for that, or for a snapshot.
-  | diverged    // It has the next number, but follows other patches. Ask for a snapshot.
+  | damaged         // It's cut short or corrupt. Ask for it again.
+  | wrong_kind      // It's a snapshot where a patch was needed, or the other way around.
+  | stale           // It's from the relay's own generation, and the relay is past it. Drop it.
+  | gap             // The relay has missed something before it. Ask for that, or for a snapshot.
+  | diverged        // It has the next number, but follows other patches. Ask for a snapshot.
+  | old_generation  // It's late, or headquarters is behind the relay. Compare their versions.
 
 Refusal is Shown {
   fn text(self) -> Text {
@@ -28,6 +29,7 @@ Refusal is Shown {
       :stale => "the relay is already past this message"
       :gap => "the relay has missed an earlier message"
       :diverged => "the patch is for a directory with a different history"
+      :old_generation => "the message is from an earlier generation than the relay's"
     }
   }
 }

@@ -4,6 +4,11 @@ fn new_directory(generation: u64 = 7) -> Directory {
   Directory.new(Settings { collector_bits: 8, generation }, [(5, 1), (6, 2)])
 }
 
+fn small_directory(generation: u64 = 200) -> Directory {
+  settings = Settings { collector_bits: 10, generation }
+  Directory.new(settings, [(4_000_000_001, 7), (4_000_000_002, 8)])
+}
+
 fn expect_refusal(edit relay: Relay, patch: [u8], refusal: Refusal) {
   before = copy relay
   relay.apply(patch) catch e {
@@ -45,7 +50,7 @@ test "a rebuild has to be in sequence too" {
 test "another generation's patch is refused, even if it has the next number" {
   var relay = Relay.new(new_directory().snapshot())
   var older = new_directory(6), newer = new_directory(8)
-  expect_refusal(edit relay, older.reassign(5, 3).bytes, :stale)
+  expect_refusal(edit relay, older.reassign(5, 3).bytes, :old_generation)
   expect_refusal(edit relay, newer.reassign(5, 3).bytes, :gap)
 }
 
@@ -144,7 +149,7 @@ test "a relay moves to a restarted headquarters, whose sequence starts again" {
   var restarted = Directory.new(Settings { collector_bits: 20, generation: 8 }, [(5, 3), (6, 2)])
   expect_refusal(edit relay, restarted.reassign(5, 70_000).bytes, :gap)
   relay.catch_up(restarted.snapshot())
-  expect relay.catch_up(directory.snapshot()) fails :stale
+  expect relay.catch_up(directory.snapshot()) fails :old_generation
   relay.apply(restarted.reassign(6, 80_000).bytes)
   expect relay.lookup(5) == 70_000 and relay.lookup(6) == 80_000
 }
@@ -156,4 +161,53 @@ test "a snapshot with the relay's own version mends a divergence" {
   relay.catch_up(directory.snapshot())
   relay.apply(directory.reassign(6, 1).bytes)
   expect relay.lookup(5) == 4 and relay.lookup(6) == 1
+}
+
+test "a headquarters that restarts with a lower generation isn't taken for a repeat" {
+  var relay = Relay.new(small_directory().snapshot()), restarted = small_directory(100)
+  patch = restarted.reassign(4_000_000_001, 512).bytes
+  expect_refusal(edit relay, patch, :old_generation)
+  expect relay.catch_up(restarted.snapshot()) fails :old_generation
+  expect relay.version == Version { generation: 200, sequence: 0 }
+  expect relay.lookup(4_000_000_001) == 7
+}
+
+test "damage and the wrong kind come before an old generation" {
+  var relay = Relay.new(small_directory().snapshot()), restarted = small_directory(100)
+  patch = restarted.reassign(4_000_000_001, 512).bytes
+  for bit in 0..8 * patch.size {
+    var flipped = copy patch
+    flipped[bit / 8] ^= u8(1) << (bit % 8)
+    expect_refusal(edit relay, flipped, :damaged)
+  }
+
+  expect_refusal(edit relay, restarted.snapshot(), :wrong_kind)
+  expect relay.catch_up(patch) fails :wrong_kind
+}
+
+test "an old generation's rebuild is refused as that, and so is a patch for wider cells" {
+  var relay = Relay.new(small_directory().snapshot())
+  var older = Directory.new(Settings { collector_bits: 20, generation: 199, capacity: 1 }, [(5, 1)])
+  expect_refusal(edit relay, older.reassign(5, 70_000).bytes, :old_generation)
+  rebuild = older.add(6, 2)
+  expect rebuild.is_rebuild
+  expect_refusal(edit relay, rebuild.bytes, :old_generation)
+}
+
+test "a headquarters that restarts with a higher generation is followed from a snapshot" {
+  var relay = Relay.new(small_directory().snapshot()), restarted = small_directory(201)
+  expect_refusal(edit relay, restarted.reassign(4_000_000_001, 512).bytes, :gap)
+  relay.catch_up(restarted.snapshot())
+  expect relay.lookup(4_000_000_001) == 512
+}
+
+test "a late patch from before a restart is refused, and the relay carries on" {
+  var directory = small_directory(), relay = Relay.new(directory.snapshot())
+  late = directory.reassign(4_000_000_002, 9).bytes
+  var restarted = small_directory(201)
+  relay.catch_up(restarted.snapshot())
+  expect_refusal(edit relay, late, :old_generation)
+  expect relay.lookup(4_000_000_002) == 8
+  relay.apply(restarted.reassign(4_000_000_002, 10).bytes)
+  expect relay.lookup(4_000_000_002) == 10
 }
