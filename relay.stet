@@ -7,7 +7,7 @@ must not panic
 must terminate
 
 import ./core/cells { Cells, Collector, Meter, fits }
-import ./core/protocol { State, can_flip, flipped, state_in }
+import ./core/protocol { State, can_flip, flipped, state_in, version_of_patch }
 import ./core/wire { Group, Header }
 
 pub type Version = wire.Version
@@ -89,6 +89,15 @@ pub fn Relay.apply(edit self, patch: [u8]) fails Refusal {
     patch.le64(1) == @version.generation and patch.le64(9) == @version.sequence
   }
 
+  // Callers drop what's stale without a word, so it must never be another generation's news.
+  claim if fails :stale { patch.le64(1) == old @version.generation }
+  claim (fails :stale)
+    == (version_of_patch(patch) is some(offered)
+      and offered.generation == old @version.generation
+      and offered.sequence <= old @version.sequence)
+  claim (fails :old_generation)
+    == (version_of_patch(patch) is some(offered) and offered.generation < old @version.generation)
+
   message = wire.decode(patch) else fail :damaged
   match message.body {
     :snapshot(_) => fail :wrong_kind
@@ -113,6 +122,10 @@ pub fn Relay.catch_up(edit self, snapshot: [u8]) fails Refusal {
   claim if succeeds { @state() == state_in(snapshot) }
   claim if fails { identical(self, old self) }
   claim @version >= old @version
+  claim if fails :stale { snapshot.le64(1) == old @version.generation }
+  claim (fails :old_generation)
+    == (state_in(snapshot) is some(state)
+      and state.header.version.generation < old @version.generation)
 
   message = wire.decode(snapshot) else fail :damaged
   :snapshot(image) = message.body else fail :wrong_kind

@@ -3,7 +3,7 @@
 
 import ./cells { Cell, Contents, Meter, fits }
 import ./graph { Cut, are_distinct, crosses }
-import ./wire { Body, Header }
+import ./wire { Body, Header, Version }
 
 // All that a relay knows. Headquarters has one too, beside its graph.
 pub spec data State { header: Header, contents: Contents }
@@ -13,6 +13,13 @@ pub spec fn state_in(snapshot: [u8]) -> State? {
   message = try wire.decode(snapshot)
   :snapshot(image) = message.body else return none
   State { header: message.header, contents: image.contents() }
+}
+
+// The version that a patch offers, or none if the bytes aren't a patch.
+pub spec fn version_of_patch(patch: [u8]) -> Version? {
+  message = try wire.decode(patch)
+  if message.body is :snapshot(_) { return none }
+  message.header.version
 }
 
 // The state that a patch leads to, or none if it has to be refused.
