@@ -1,7 +1,6 @@
 # Notes
 
 ## Open questions
-- **Can a restart ever get a generation that isn't higher, as when it's the time and the clock is set back?** We assume not. With a lower one, relays refuse every patch and snapshot as stale, which looks like a harmless repeat, and misdirect readings until they're started again with `Relay.new`. With the same one, they do so until its sequence passes theirs. A relay can't tell those messages from late ones. The alternative is for headquarters to save a counter, or to ask relays for their versions before it starts.
 - **Should a patch carry its length, so that rule 3 holds for every cut?** Today only the checksum shows that a small patch was cut, and up to one cut in four billion passes it. The relay then flips part of a group, misdirects other meters, and calls the whole patch stale, until the next one is refused as diverged. A length would rule that out, though not other damage, which has the same odds. It would add up to 4 bytes to each patch, and every relay would need an update for the new format.
 - **Can anyone hostile choose meter numbers?** We assume not. Any snapshot gives away the current seeds and all later ones. With those, two chosen meters force a rebuild, and in a directory of a million, 10,000 of them made one `add` take three and a half minutes. The alternative is secret seeds, drawn from a key in `Settings`, with a keyed hash and messages that are kept private.
 - **What should a relay do with a reading from a meter that isn't registered?** It stores no meter numbers, so it can't tell. It returns an arbitrary number, and the collector has to reject a meter that isn't its own. Those numbers aren't spread evenly: in a new directory, over a third of them are 0. The alternative is a few check bits in each cell, which would catch most such meters and cost memory.
@@ -15,6 +14,7 @@
 5. Adding or reassigning a meter changes just one connected group of cells, unless there has to be a rebuild.
 6. The graph never has a cycle. An addition that would close one rebuilds it with new seeds, and no meter is lost.
 7. A change that headquarters refuses leaves the directory as it was.
+8. A relay never calls a message from another generation stale. It refuses one from a lower generation as `:old_generation`, unless it's `:damaged` or the `:wrong_kind`.
 
 ## Other rules
 - A change flips the smaller of the two groups beside the meter. One that leaves every cell as it was still has a patch and a sequence number.

@@ -4,12 +4,29 @@ An updatable Othello hash, which tells small relays which collector owns a meter
 Headquarters keeps a `Directory`, and each change to it returns a patch of about 35 bytes. You carry the bytes to each `Relay`, since the package does no input or output. Add it to a program with `stet add DIR utility/othello`, where DIR is this folder.
 
 ```stet
+import io
 import utility/othello { Directory, Relay, Settings }
 
+type Problem = unreadable_counter | headquarters_is_behind
+
+// Each new directory needs a higher generation. This saves it before any relay can see it.
+fn next_generation() -> u64 {
+  var generation = u64(1)
+  io.update("generation.txt", saved => {
+    if saved is some(digits) {
+      last = digits.trim().to_u64() else fail Problem.unreadable_counter
+      generation = last + 1
+    }
+
+    concat(["{generation}\n"])
+  })
+
+  generation
+}
+
 fn main() {
-  // At headquarters. The generation has to be higher after each restart, or relays drop patches
-  // as stale. If your clock can be set back, use a counter that you save.
-  settings = Settings { collector_bits: 10, generation: u64(Clock.now().ms()) }
+  // At headquarters.
+  settings = Settings { collector_bits: 10, generation: next_generation() }
   var directory = Directory.new(settings, [(4_000_000_001, 7), (4_000_000_002, 8)])
   snapshot = directory.snapshot()
   patches = [directory.add(4_000_000_003, 9), directory.reassign(4_000_000_001, 512)]
@@ -18,8 +35,15 @@ fn main() {
   var relay = Relay.new(snapshot)
   for patch in patches {
     relay.apply(patch.bytes) catch refusal {
-      // A stale patch is just a repeat. After any other refusal, ask headquarters for a snapshot.
-      if refusal is not :stale { relay.catch_up(directory.snapshot()) }
+      match refusal {
+        :stale => {}  // It's just a repeat.
+        :old_generation => {
+          // It may only be late, so ask headquarters for its version. See "Generations" below.
+          Log.line("refused a patch: {refusal}")
+          if directory.version < relay.version { fail Problem.headquarters_is_behind }
+        }
+        else => relay.catch_up(directory.snapshot())
+      }
     }
   }
 
@@ -27,7 +51,7 @@ fn main() {
 }
 ```
 
-demo/main.stet is a longer example, which `stet build demo/main.stet -o tmp/demo && tmp/demo` builds and runs.
+`stet needs src/main.stet --fix` lets your program edit the counter's file. demo/main.stet is a longer example, which `stet build demo/main.stet -o tmp/demo && tmp/demo` builds and runs.
 
 | Call | What it does |
 |-|-|
@@ -39,12 +63,19 @@ demo/main.stet is a longer example, which `stet build demo/main.stet -o tmp/demo
 | `snapshot()` | Returns both arrays as one message. |
 | `Relay.new(snapshot)` | Starts a relay. |
 | `lookup(meter)`, `lookup_all(meters)` | Return collectors. **A meter that isn't registered gets an arbitrary number,** which may not be one of your collectors. |
-| `apply(patch)` | Applies the next patch whole, or refuses it as `:stale`, `:gap`, `:diverged`, `:damaged` or `:wrong_kind`. |
-| `catch_up(snapshot)` | Jumps to a snapshot, unless it's older than the relay. |
+| `apply(patch)` | Applies the next patch whole, or refuses it as `:stale`, `:old_generation`, `:gap`, `:diverged`, `:damaged` or `:wrong_kind`. |
+| `catch_up(snapshot)` | Jumps to a snapshot. One that's older than the relay is refused as `:stale`, or as `:old_generation` if its generation is lower. |
 
 A relay only notices a lost patch when a later one arrives. To notice sooner, compare `relay.version` with `directory.version` from time to time.
 
 The messages' format is at the top of core/wire.stet. They have a checksum but no signature, so use a link that you trust. A relay needs memory for its arrays and for the message that it's applying, which is twice the arrays during a rebuild.
+
+## Generations
+Each time that headquarters makes its directory, as after a restart, it needs a higher generation. Take that from a counter that you save, and not from the clock, which can be set back.
+
+`:stale` is only for the relay's own generation, and you can drop such a message. **Don't ignore `:old_generation`.** The message may just be late, or headquarters may have come back with a lower generation, and a relay can't tell which. So compare `relay.version` with `directory.version`. If headquarters is behind, the relay is refusing all of its changes. Then make the directory again with a generation above every relay's, save that as your counter, and send each relay a snapshot.
+
+**A generation that's used twice can still look like repeats.** Relays refuse the second directory's patches as `:stale` until its sequence passes theirs, and keep their old answers meanwhile.
 
 ## Speed
 bench/main.stet measured these on one core of a server, with 10-bit collectors.
@@ -64,6 +95,7 @@ These hold for any meters, collectors, seeds and sizes. proved.stet has the laws
 - **After each patch, a relay sends every registered meter to its current collector.** That covers the whole way, from the graph through the bytes of a snapshot or a patch to the relay's packed arrays, and it includes rebuilds. `lookup_all` gives the same answers as `lookup`.
 - A relay accepts the patch that's next. If a directory's patches are lost, repeated or reordered, it refuses all of the others, and keeps the right answers for the version that it has reached. It never accepts a patch with the wrong generation, sequence number, history or checksum.
 - A relay accepts a directory's snapshot unless the relay is already at a later version, and can then follow that directory. It never goes back to an earlier version.
+- A relay never calls a message from another generation stale. It refuses a whole message of the right kind as `:old_generation` exactly when its generation is lower than the relay's.
 - A message that a relay refuses, or a change that headquarters refuses, changes nothing.
 - A directory acts like a map from meters to collectors: a change affects its own meter and no other. It's refused only if the collector is too large, the meter is already registered (or for `reassign` and `remove`, isn't), or there would be more than 2^30 meters, and then it always is.
 - The graph never has a cycle. An addition rebuilds exactly when it would close one or there's no room. Any other addition, and any reassignment, only changes cells in one connected group beside the meter.
@@ -79,7 +111,7 @@ These hold for any meters, collectors, seeds and sizes. proved.stet has the laws
 
 ## What's only tested
 - Short of such a match, a patch that's cut short or has a flipped bit is refused, and so is one from a directory that has diverged. tests/link.tests runs relays on a link that loses, repeats, reorders and damages messages.
-- Each refusal gives the right reason, such as `:stale` and not `:gap`.
+- The other refusals give the right reason, such as `:gap` and not `:diverged`.
 - The hash functions and the messages' bytes are the ones that relays in the field expect. The proofs show that both sides of this package agree, and examples that were worked by hand fix the format.
 - A change flips the smaller of the two groups, patches average under 40 bytes, and rebuilds are rare and use new seeds. test/millions.stet checks the sizes, and every meter, with 3.6 million of them.
 - A directory starts with the room that `Settings.capacity` asks for, or else with an eighth to spare.

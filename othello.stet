@@ -34,7 +34,8 @@ pub data Settings {
 
   // This has to be higher each time that headquarters makes a directory, as it does after a
   // restart, so that relays can tell the new one's messages from the old one's. If it's lower, they
-  // refuse them all as stale. So the time will do only if the clock is never set back.
+  // refuse them all as :old_generation, and if it's the same, they may take them for repeats. So
+  // use a counter that you save, and not the clock, which can be set back.
   generation: u64,
 
   // How many meters to make room for. If that's none, or too few for those that the directory

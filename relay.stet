@@ -129,6 +129,7 @@ pub fn Relay.catch_up(edit self, snapshot: [u8]) fails Refusal {
 
   message = wire.decode(snapshot) else fail :damaged
   :snapshot(image) = message.body else fail :wrong_kind
+  if message.header.version.generation < @version.generation { fail :old_generation }
   if message.header.version < @version { fail :stale }
   @cells.load(image)
   @version = message.header.version
@@ -146,6 +147,7 @@ fn check_is_next(offered: Version, current: Version) fails Refusal {
   claim succeeds
     == (offered.generation == current.generation and offered.sequence == current.sequence + 1)
 
+  if offered.generation < current.generation { fail :old_generation }
   if offered <= current { fail :stale }
   if offered.generation > current.generation or offered.sequence - current.sequence > 1 {
     fail :gap
@@ -161,7 +163,7 @@ fn flip_group(edit arrays: Cells, group: Group) fails Refusal {
     arrays.contents() == flipped(before, group.cells(), group.difference)
   }
 
-  claim if fails { identical(arrays, old arrays) }
+  claim if fails { fails :damaged and identical(arrays, old arrays) }
 
   if not fits(group.difference, arrays.width) { fail :damaged }
   for at in 0..group.size() {

@@ -12,5 +12,19 @@ cd "$program"
 stet add "$package" utility/othello
 sed -n '/^```stet$/,/^```$/p' "$package/README.md" | grep -v '^```' > src/main.stet
 rm -f src/main.tests
+stet needs src/main.stet --fix
 stet prove --thorough
-test "$(stet run src/main.stet)" = 512
+
+# Each start takes the next generation from the saved counter.
+for generation in 1 2; do
+  test "$(stet run src/main.stet)" = 512
+  test "$(cat generation.txt)" = $generation
+done
+
+# With a relay that's ahead of headquarters, the example says so and fails.
+ahead='Directory.new(Settings { ..settings, generation: 200 }).snapshot()'
+sed "s/snapshot = directory.snapshot()/snapshot = $ahead/" src/main.stet > ahead.txt
+mv ahead.txt src/main.stet
+if stet run src/main.stet 2> log.txt; then exit 1; fi
+grep "from an earlier generation" log.txt
+grep headquarters_is_behind log.txt
