@@ -1,3 +1,4 @@
+import crc
 import ./othello { Directory, Settings }
 
 fn new_directory(generation: u64 = 7) -> Directory {
@@ -210,4 +211,61 @@ test "a late patch from before a restart is refused, and the relay carries on" {
   expect relay.lookup(4_000_000_002) == 8
   relay.apply(restarted.reassign(4_000_000_002, 10).bytes)
   expect relay.lookup(4_000_000_002) == 10
+}
+
+fn thousand_meters() -> List<(Meter, Collector)> {
+  List.filled_by(1000, n => (u64(4_000_000_000 + n), u32(n)))
+}
+
+fn large_directory() -> Directory {
+  Directory.new(Settings { collector_bits: 22, generation: 11 }, thousand_meters())
+}
+
+// Returns each cut of the message, and the message with four more bytes, all with right checksums.
+fn resized(message: [u8]) -> List<List<u8>> {
+  unsealed = message[..message.size - 4]
+  var versions = List.filled_by(unsealed.size, size => copy unsealed[..size])
+  versions.push(unsealed + [0, 0, 0, 0])
+  for edit bytes in versions { bytes.put_le32(crc.crc32c(0, bytes)) }
+  versions
+}
+
+test "each beginning of a long patch is refused, and then the whole of it is accepted" {
+  var directory = large_directory(), relay = Relay.new(directory.snapshot())
+  var owners = thousand_meters()
+  patch = directory.reassign(4_000_000_680, 3_398_820).bytes
+  for size in 0..patch.size { expect_refusal(edit relay, patch[..size], :damaged) }
+  for (meter, owner) in owners { expect relay.lookup(meter) == owner }
+
+  relay.apply(patch)
+  owners[680].1 = 3_398_820
+  for (meter, owner) in owners { expect relay.lookup(meter) == owner }
+}
+
+test "a group's patch of the wrong length is refused, even with a good checksum" {
+  var directory = large_directory(), relay = Relay.new(directory.snapshot())
+  patch = directory.reassign(4_000_000_680, 3_398_820).bytes
+  for bytes in resized(patch) { expect_refusal(edit relay, bytes, :damaged) }
+  relay.apply(patch)
+}
+
+test "a snapshot of the wrong length is refused, even with a good checksum" {
+  var directory = large_directory(), relay = Relay.new(directory.snapshot())
+  _ = directory.reassign(4_000_000_680, 3_398_820)
+  for bytes in resized(directory.snapshot()) {
+    expect Relay.new(bytes) fails :damaged
+    expect relay.catch_up(bytes) fails :damaged
+  }
+
+  expect relay.version.sequence == 0 and relay.lookup(4_000_000_680) == 680
+}
+
+test "a rebuild of the wrong length is refused, even with a good checksum" {
+  settings = Settings { collector_bits: 22, generation: 11, capacity: 1000 }
+  var directory = Directory.new(settings, thousand_meters())
+  var relay = Relay.new(directory.snapshot())
+  rebuild = directory.add(5, 1)
+  expect rebuild.is_rebuild
+  for bytes in resized(rebuild.bytes) { expect_refusal(edit relay, bytes, :damaged) }
+  relay.apply(rebuild.bytes)
 }
