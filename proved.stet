@@ -2,6 +2,7 @@
 // file is only here for its proofs, and the package's users can't import it.
 
 import ./othello { Collector, Directory, Meter, Patch, Refusal, Relay }
+import ./core/wire
 
 // The directory's claims say that it takes up to max_meters, so they'd still hold if that shrank.
 claim othello.max_meters == 1 << 30
@@ -101,4 +102,28 @@ pub fn catch_up_and_follow(edit relay: Relay, edit directory: Directory, change:
 
   relay.catch_up(directory.snapshot())
   if make(edit directory, change) is some(patch) { relay.apply(patch.bytes) }
+}
+
+pub type Call = start | apply | catch_up
+
+// A relay refuses any message that has lost its end or gained bytes, whichever call it's given to.
+// The claims of `snapshot`, `add` and `reassign` say that all of a directory's messages decode.
+pub fn receive_resized(edit relay: Relay, call: Call, sent: [u8], received: [u8]) fails Refusal {
+  claim if wire.decode(sent) is not none and is_resized(received, sent) {
+    fails :damaged and identical(relay, old relay)
+  }
+
+  match call {
+    :start => relay = Relay.new(received)
+    :apply => relay.apply(received)
+    :catch_up => relay.catch_up(received)
+  }
+}
+
+// The size is different, and the first 26 bytes are the same as far as they go. The last four can
+// be anything, such as a right checksum. Bytes that are put in earlier than that can spell a new
+// size, even in a snapshot, so only the checksum can show those.
+spec fn is_resized(received: [u8], sent: [u8]) -> Bool {
+  received.size != sent.size
+    and every at in 0..min(received.size - 4, 26) { received.get(at) == sent.get(at) }
 }
