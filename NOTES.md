@@ -1,7 +1,7 @@
 # Notes
 
 ## Open questions
-- **Should a patch carry its length, so that rule 3 holds for every cut?** Today only the checksum shows that a small patch was cut, and up to one cut in four billion passes it. The relay then flips part of a group, misdirects other meters, and calls the whole patch stale, until the next one is refused as diverged. A length would rule that out, though not other damage, which has the same odds. It would add up to 4 bytes to each patch, and every relay would need an update for the new format.
+- **Is it enough to always refuse bytes that are gained after a message's first 26?** We assume so. Bytes that are put in earlier can take the place of the fields that give its size. If they spell the new size and the checksum is right too, the result is a well-formed message. Snapshots keep their form, so that can't be ruled out, and we count it as other damage.
 - **Can anyone hostile choose meter numbers?** We assume not. Any snapshot gives away the current seeds and all later ones. With those, two chosen meters force a rebuild, and in a directory of a million, 10,000 of them made one `add` take three and a half minutes. The alternative is secret seeds, drawn from a key in `Settings`, with a keyed hash and messages that are kept private.
 - **What should a relay do with a reading from a meter that isn't registered?** It stores no meter numbers, so it can't tell. It returns an arbitrary number, and the collector has to reject a meter that isn't its own. Those numbers aren't spread evenly: in a new directory, over a third of them are 0. The alternative is a few check bits in each cell, which would catch most such meters and cost memory.
 - **Can the link to the relays be trusted?** We assume that it may lose, repeat, reorder or damage a message, but that nobody forges one. Messages have a checksum and no signature.
@@ -15,6 +15,8 @@
 6. The graph never has a cycle. An addition that would close one rebuilds it with new seeds, and no meter is lost.
 7. A change that headquarters refuses leaves the directory as it was.
 8. A relay never calls a message from another generation stale. It refuses one from a lower generation as `:old_generation`, unless it's `:damaged` or the `:wrong_kind`.
+9. A message that has lost its end, or gained bytes after its first 26, is always refused as `:damaged`, whatever its checksum. Other damage rests on the checksum.
+10. Neither form of a group's patch is ever read as the other. A relay refuses the old form, `'G'`, as `:damaged`, and an older relay refuses today's.
 
 ## Other rules
 - A change flips the smaller of the two groups beside the meter. One that leaves every cell as it was still has a patch and a sequence number.

@@ -1,7 +1,7 @@
 # othello
 An updatable Othello hash, which tells small relays which collector owns a meter without storing any meter numbers. Each meter hashes to one cell in each of two arrays, and the XOR of those cells is its collector. With 1,024 collectors, a relay needs about 3.3 bytes for each meter.
 
-Headquarters keeps a `Directory`, and each change to it returns a patch of about 35 bytes. You carry the bytes to each `Relay`, since the package does no input or output. Add it to a program with `stet add DIR utility/othello`, where DIR is this folder.
+Headquarters keeps a `Directory`, and each change to it returns a patch of about 39 bytes. You carry the bytes to each `Relay`, since the package does no input or output. Add it to a program with `stet add DIR utility/othello`, where DIR is this folder.
 
 ```stet
 import io
@@ -70,6 +70,8 @@ A relay only notices a lost patch when a later one arrives. To notice sooner, co
 
 The messages' format is at the top of core/wire.stet. They have a checksum but no signature, so use a link that you trust. A relay needs memory for its arrays and for the message that it's applying, which is twice the arrays during a rebuild.
 
+A group's patch has the kind `'P'`. Older versions of this package use `'G'`, and each side refuses the other's as `:damaged`. Snapshots and rebuilds are the same in both, so while a relay and headquarters differ, the relay needs a snapshot after each group's patch.
+
 ## Generations
 Each time that headquarters makes its directory, as after a restart, it needs a higher generation. Take that from a counter that you save, and not from the clock, which can be set back.
 
@@ -95,6 +97,7 @@ These hold for any meters, collectors, seeds and sizes. proved.stet has the laws
 - **After each patch, a relay sends every registered meter to its current collector.** That covers the whole way, from the graph through the bytes of a snapshot or a patch to the relay's packed arrays, and it includes rebuilds. `lookup_all` gives the same answers as `lookup`.
 - A relay accepts the patch that's next. If a directory's patches are lost, repeated or reordered, it refuses all of the others, and keeps the right answers for the version that it has reached. It never accepts a patch with the wrong generation, sequence number, history or checksum.
 - A relay accepts a directory's snapshot unless the relay is already at a later version, and can then follow that directory. It never goes back to an earlier version.
+- **A relay refuses every message that has lost its end as `:damaged`,** even if its last four bytes are a right checksum. The same goes for one that has gained bytes anywhere after its first 26. A relay accepts no message of the kind `'G'`, and a group's patch never has a kind that older relays know.
 - A relay never calls a message from another generation stale. It refuses a whole message of the right kind as `:old_generation` exactly when its generation is lower than the relay's.
 - A message that a relay refuses, or a change that headquarters refuses, changes nothing.
 - A directory acts like a map from meters to collectors: a change affects its own meter and no other. It's refused only if the collector is too large, the meter is already registered (or for `reassign` and `remove`, isn't), or there would be more than 2^30 meters, and then it always is.
@@ -105,14 +108,14 @@ These hold for any meters, collectors, seeds and sizes. proved.stet has the laws
 
 ## Where the proofs stop
 - **`Directory.new` and `add` aren't proved to end,** since they may draw seeds until those give no cycle, and about half do. Someone who can choose meter numbers can spoil each draw in advance, and make one call take minutes. Those calls' searches of the graph and each round of peeling are proved to end. A meter that's listed twice is never accepted, but that the draws stop for it is only tested.
-- **Damage and divergence are detected by 32-bit checksums.** It's proved that a relay compares them, but about one in four billion damaged messages, cut patches or diverged histories would match, and a forger can always make one match. The relay may then give wrong answers until it catches up.
+- **Other damage and divergence are detected by 32-bit checksums.** It's proved that a relay compares them, but about one in four billion damaged messages or diverged histories would match, and a forger can always make one match. The relay may then give wrong answers until it catches up. Bytes that are put in among a message's first 26 count as such damage, if they happen to leave it with a size field that's right for its new length.
 - Running out of memory isn't covered, and nor is what a relay answers for a meter that isn't registered, beyond that it fits in `collector_bits`.
 - The proofs rely on the claims of Stet's own libraries.
 
 ## What's only tested
-- Short of such a match, a patch that's cut short or has a flipped bit is refused, and so is one from a directory that has diverged. tests/link.tests runs relays on a link that loses, repeats, reorders and damages messages.
+- Short of such a match, a patch that has a flipped bit is refused, and so is one from a directory that has diverged. tests/link.tests runs relays on a link that loses, repeats, reorders and damages messages.
 - The other refusals give the right reason, such as `:gap` and not `:diverged`.
 - The hash functions and the messages' bytes are the ones that relays in the field expect. The proofs show that both sides of this package agree, and examples that were worked by hand fix the format.
-- A change flips the smaller of the two groups, patches average under 40 bytes, and rebuilds are rare and use new seeds. test/millions.stet checks the sizes, and every meter, with 3.6 million of them.
+- A change flips the smaller of the two groups, patches average under 44 bytes, and rebuilds are rare and use new seeds. test/millions.stet checks the sizes, and every meter, with 3.6 million of them.
 - A directory starts with the room that `Settings.capacity` asks for, or else with an eighth to spare.
 - A relay holds no more than its arrays and one message, even during a rebuild. test/memory.stet measures that.

@@ -62,7 +62,7 @@ Error is Shown {
 }
 
 // One change, for every relay to apply. Only the bytes need to be sent. A rebuild's patch is as
-// large as a snapshot, and any other is about 35 bytes on average.
+// large as a snapshot, and any other is about 39 bytes on average.
 pub data Patch { version: Version, is_rebuild: Bool, bytes: List<u8> }
 
 pub type Directory {
@@ -301,6 +301,7 @@ fn flip_group(
     protocol.flip_changes_crossing_meter(before, changed, difference, other)
   }
 
+  proof graph.group_fits_in_arrays(arrays.layout, meters, meter, group)
   wire.encode_group(header, difference, changed)
 }
 

@@ -101,7 +101,7 @@ test "a directory grows from nothing, and its patches stay small" {
 
   for n in 0..5000 { expect relay.lookup(u64(n)) == n }
   expect 5000 <= directory.capacity < 5700
-  expect rebuilds < 70 and group_bytes < 40 * 5000
+  expect rebuilds < 70 and group_bytes < 44 * 5000
 }
 
 test "a removed meter is forgotten, and can be added again" {

@@ -14,7 +14,7 @@ pub type Version = wire.Version
 
 // Why a relay refused a message. A refused message changes nothing.
 pub type Refusal =
-  | damaged         // It's cut short or corrupt. Ask for it again.
+  | damaged         // It's cut short, corrupt or in the old form. Ask again, or for a snapshot.
   | wrong_kind      // It's a snapshot where a patch was needed, or the other way around.
   | stale           // It's from the relay's own generation, and the relay is past it. Drop it.
   | gap             // The relay has missed something before it. Ask for that, or for a snapshot.

@@ -1,3 +1,4 @@
+import codec
 import crc
 import ./othello { Directory, Settings }
 
@@ -268,4 +269,30 @@ test "a rebuild of the wrong length is refused, even with a good checksum" {
   expect rebuild.is_rebuild
   for bytes in resized(rebuild.bytes) { expect_refusal(edit relay, bytes, :damaged) }
   relay.apply(rebuild.bytes)
+}
+
+test "a group's patch in the form that had no count is refused" {
+  var directory = small_directory(), relay = Relay.new(directory.snapshot())
+  digits = "47c8000000000000000100000000000000dae95f85070200000b0000000808e551"
+  uncounted = codec.from_hex(digits) else panic("it's hex")
+  expect wire.checksum_of(uncounted) == crc.crc32c(0, uncounted[..29])
+  expect_refusal(edit relay, uncounted, :damaged)
+  expect relay.version.sequence == 0 and relay.lookup(4_000_000_001) == 7
+
+  patch = directory.reassign(4_000_000_001, 512).bytes
+  expect patch.size == 37 and patch[1..21] == uncounted[1..21]
+  relay.apply(patch)
+  expect relay.lookup(4_000_000_001) == 512
+}
+
+test "a patch with no cells moves the relay on, and is then stale" {
+  var directory = small_directory()
+  first = directory.snapshot()
+  var relay = Relay.new(first)
+  patch = directory.reassign(4_000_000_001, 7).bytes
+  expect patch.size == 33
+  relay.apply(patch)
+  expect relay.version.sequence == 1
+  expect_refusal(edit relay, patch, :stale)
+  expect relay.catch_up(first) fails :stale
 }

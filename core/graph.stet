@@ -71,6 +71,13 @@ pub spec fn is_group_beside(layout: Layout, meters: [Meter], meter: Meter, group
     and only_crosses(layout, meters, meter, Cut { cells: group })
 }
 
+pub proof fn group_fits_in_arrays(layout: Layout, meters: [Meter], meter: Meter, group: [Cell]) {
+  require is_group_beside(layout, meters, meter, group)
+  claim group.size <= layout.cell_count()
+
+  pigeonhole_in_range(group, cell => Int(cell), 0, layout.cell_count())
+}
+
 // A round trip through the stops, which takes no edge twice.
 pub spec fn is_cycle(layout: Layout, trip: [Meter], stops: [Cell]) -> Bool {
   trip.size > 0

@@ -1,6 +1,6 @@
 // The messages that headquarters sends to relays. All numbers are little-endian.
 //
-//   1 byte    the kind: 'S' for a snapshot, 'R' for a rebuild's patch, or 'G' for one group's patch
+//   1 byte    the kind: 'S' for a snapshot, 'R' for a rebuild's patch, or 'P' for one group's patch
 //   8 bytes   the generation
 //   8 bytes   the sequence number
 //   4 bytes   the history
@@ -19,8 +19,13 @@
 //
 // A group's body is:
 //
+//   4 bytes   how many cells there are, which may be 0
 //   4 bytes   the number to XOR into each of the cells
-//   the rest  the cells' numbers, in 4 bytes each. There may be none
+//   the rest  the cells' numbers, in 4 bytes each
+//
+// So each body begins by fixing its own size, and a cut is found without the checksum's help.
+//
+// Never use the kind 'G'. Older relays read it as a group's patch that has no count.
 
 must not panic
 
@@ -29,6 +34,7 @@ import ./cells { ArraySize, Cell, Image, Layout, Width, packed_size }
 
 const header_size = 21
 const image_header_size = 21
+const group_header_size = 8
 const checksum_size = 4
 
 // Says which directory a state comes from, and how many patches that had emitted.
@@ -89,13 +95,18 @@ fn encode_image(kind: u8, header: Header, image: Image) -> List<u8> {
 }
 
 pub fn encode_group(header: Header, difference: u32, group: [Cell]) -> List<u8> {
+  proved require group.size <= u32.max_value()
   claim decode(result) is some(message)
     and message.header == header
     and message.body is :group(sent)
     and sent.difference == difference
     and sent.cells() == group
 
-  var bytes = begin('G', header, 4 + 4 * group.size)
+  // Older relays know only these kinds, and refuse any other.
+  claim result.first() is some(kind) and kind is not 'S' | 'R' | 'G'
+
+  var bytes = begin('P', header, group_header_size + 4 * group.size)
+  bytes.put_le32(u32(group.size))
   bytes.put_le32(difference)
   bytes.put_le32s(group, cell => cell)
   seal(bytes)
@@ -156,6 +167,7 @@ pub fn checksum_of(message: [u8]) -> u32 {
 // Returns none unless the bytes are exactly one whole, undamaged message.
 pub fn decode(bytes: [u8]) -> Message? {
   claim if result is not none { is_sealed(bytes) }
+  claim if bytes.first() == 'G' { result is none }
 
   if bytes.size < header_size + checksum_size { return none }
   end = bytes.size - checksum_size
@@ -164,7 +176,7 @@ pub fn decode(bytes: [u8]) -> Message? {
   body: Body = match bytes[0] {
     'S' => :snapshot(try decode_image(bytes[header_size..end]))
     'R' => :rebuild(try decode_image(bytes[header_size..end]))
-    'G' => :group(try decode_group(bytes[header_size..end]))
+    'P' => :group(try decode_group(bytes[header_size..end]))
     else => return none
   }
 
@@ -183,6 +195,8 @@ fn decode_image(body: [u8]) -> Image? {
 }
 
 fn decode_group(body: [u8]) -> Group? {
-  if body.size < 4 or body.size % 4 != 0 { return none }
-  Group { difference: body.load_le32(0), numbers: body[4..] }
+  if body.size < group_header_size { return none }
+  numbers = body[group_header_size..]
+  if numbers.size != 4 * Int(body.load_le32(0)) { return none }
+  Group { difference: body.load_le32(4), numbers }
 }

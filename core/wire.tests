@@ -42,19 +42,24 @@ test "an impossible image is refused, even with a good checksum" {
 
 test "a group's patch, worked by hand" {
   bytes = encode_group(header, 6, [1, 0x0203])
-  expect bytes[..21] == ['G', 2, 1, 0, 0, 0, 0, 0, 0, 3, 0, 0, 0, 0, 0, 0, 0, 9, 0, 0, 0]
-  expect bytes[21..33] == [6, 0, 0, 0, 1, 0, 0, 0, 3, 2, 0, 0]
-  expect bytes[33..] == crc.crc32c(0, bytes[..33]).le_bytes()
+  expect bytes[..21] == ['P', 2, 1, 0, 0, 0, 0, 0, 0, 3, 0, 0, 0, 0, 0, 0, 0, 9, 0, 0, 0]
+  expect bytes[21..37] == [2, 0, 0, 0, 6, 0, 0, 0, 1, 0, 0, 0, 3, 2, 0, 0]
+  expect bytes[37..] == crc.crc32c(0, bytes[..37]).le_bytes()
 
   :group(group) = decode(bytes)?.body else panic("it's a group")
   expect group.difference == 6 and group.size() == 2 and group.cell(1) == 0x0203
 }
 
-test "a group that ends inside a number is refused, even with a good checksum" {
+test "a group that doesn't match its count is refused, even with a good checksum" {
   bytes = encode_group(header, 6, [1, 2])
-  for size in 0..=33 {
-    expect (decode(seal(copy bytes[..size])) is not none) == [25, 29, 33].has(size)
+  for size in 0..=41 {
+    expect (decode(seal(copy bytes[..size])) is not none) == (size == 37)
   }
+
+  for count in [0, 1, 3] { expect decode(with_byte(bytes, 21, u8(count))) is none }
+
+  // With 0x40 in its top byte, four times the count would wrap around to the right size.
+  for at in 22..25 { expect decode(with_byte(bytes, at, 0x40)) is none }
 }
 
 // No two of these bytes are the same and none is zero, so a field that loses some of its bits
@@ -64,7 +69,7 @@ test "every byte of every field is written, worked by hand" {
   full = Header { version, history: 0xa4a3_a2a1 }
   patch = encode_group(full, 0xb4b3_b2b1, [0xc4c3_c2c1])
   expect codec.hex(patch[1..21]) == "8182838485868788" + "9192939495969798" + "a1a2a3a4"
-  expect codec.hex(patch[21..29]) == "b1b2b3b4" + "c1c2c3c4"
+  expect codec.hex(patch[21..33]) == "01000000" + "b1b2b3b4" + "c1c2c3c4"
 
   seeded = Layout {
     array_size: 1,

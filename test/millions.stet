@@ -46,7 +46,7 @@ fn main() {
 
   check_every_meter(relay, owners)
   check(1 <= rebuilds <= 5, "rebuilds are rare")
-  check(small_bytes < 40 * 2 * added_count, "patches average under 40 bytes")
+  check(small_bytes < 44 * 2 * added_count, "patches average under 44 bytes")
   check(relay.memory_size() * 8 < 27 * owners.size, "a relay needs under 2.7 cells a meter")
   Console.print("{owners.size} meters, {rebuilds} rebuilds, {relay.memory_size()} bytes a relay")
 }
