@@ -2,9 +2,6 @@
 
 ## Open questions
 - **Is it enough to always refuse bytes that are gained after a message's first 26?** We assume so. Bytes that are put in earlier can take the place of the fields that give its size. If they spell the new size and the checksum is right too, the result is a well-formed message. Snapshots keep their form, so that can't be ruled out, and we count it as other damage.
-- **Can anyone hostile choose meter numbers?** We assume not. Any snapshot gives away the current seeds and all later ones. With those, two chosen meters force a rebuild, and in a directory of a million, 10,000 of them made one `add` take three and a half minutes. The alternative is secret seeds, drawn from a key in `Settings`, with a keyed hash and messages that are kept private.
-- **What should a relay do with a reading from a meter that isn't registered?** It stores no meter numbers, so it can't tell. It returns an arbitrary number, and the collector has to reject a meter that isn't its own. Those numbers aren't spread evenly: in a new directory, over a third of them are 0. The alternative is a few check bits in each cell, which would catch most such meters and cost memory.
-- **Can the link to the relays be trusted?** We assume that it may lose, repeat, reorder or damage a message, but that nobody forges one. Messages have a checksum and no signature.
 
 ## Rules that must always hold
 1. After each complete patch, a relay sends every registered meter's readings to its current collector.
@@ -26,3 +23,6 @@
 - `collector_bits` is fixed for a directory's life. To change it, make a new directory with a higher generation.
 - Headquarters saves nothing. After a restart, it makes a new directory from its own records, and relays need a snapshot of that.
 - The seeds follow from the generation, so the same calls give the same messages.
+- The utility issues its own meter numbers, so nobody hostile chooses them. Seeds aren't secret, and chosen numbers could force rebuilds and make one `add` take minutes.
+- The link may lose, repeat, reorder or damage a message, but nobody forges one. So messages have a checksum and no signature.
+- A relay gives an arbitrary number for a meter that isn't registered, and a collector rejects a meter that isn't its own. Those numbers aren't spread evenly: in a new directory, over a third of them are 0.
