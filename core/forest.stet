@@ -306,6 +306,8 @@ fn Forest.advance(
   while id != no_edge {
     // The list runs from new to old, so the edges that are left are those stamped before `below`.
     invariant @leads_to(id, visit.cell, side, below)
+
+    // The walk has followed the rest of this cell's edges.
     invariant @is_partway(walk.visits, meter, start, own, at, below)
     decreases below
 
