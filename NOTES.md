@@ -21,7 +21,7 @@
 - Adding a meter that's already registered is refused, even with the same collector, and so is listing one twice at the start.
 - A directory starts with room for an eighth more meters than it has, plus 16, unless `Settings.capacity` gives enough. When it's full, it grows by the same rule. It never shrinks, and holds at most 2^30 meters, since cells are numbered in 32 bits.
 - `collector_bits` is fixed for a directory's life. To change it, make a new directory with a higher generation.
-- Headquarters saves nothing. After a restart, it makes a new directory from its own records, and relays need a snapshot of that.
+- The package saves nothing, not even the generation. After a restart, headquarters makes a new directory from its own records, and relays need a snapshot of that.
 - The seeds follow from the generation, so the same calls give the same messages.
 - The utility issues its own meter numbers, so nobody hostile chooses them. Seeds aren't secret, and chosen numbers could force rebuilds and make one `add` take minutes.
 - The link may lose, repeat, reorder or damage a message, but nobody forges one. So messages have a checksum and no signature.

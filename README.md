@@ -75,7 +75,7 @@ A group's patch has the kind `'P'`. Older versions of this package use `'G'`, an
 ## Generations
 Each time that headquarters makes its directory, as after a restart, it needs a higher generation. Take that from a counter that you save, and not from the clock, which can be set back.
 
-`:stale` is only for the relay's own generation, and you can drop such a message. **Don't ignore `:old_generation`.** The message may just be late, or headquarters may have come back with a lower generation, and a relay can't tell which. So compare `relay.version` with `directory.version`. If headquarters is behind, the relay is refusing all of its changes. Then make the directory again with a generation above every relay's, save that as your counter, and send each relay a snapshot.
+`:stale` is only for the relay's own generation, and you can drop such a message. **Don't ignore `:old_generation`.** The message may just be late, or headquarters may have come back with a lower generation, and a relay can't tell which. So compare `relay.version` with `directory.version`. If headquarters is behind, the relay is refusing all of its changes. Then raise your saved counter, make the directory again with a generation above every relay's, and send each relay a snapshot.
 
 **A generation that's used twice can still look like repeats.** Relays refuse the second directory's patches as `:stale` until its sequence passes theirs, and keep their old answers meanwhile.
 
