@@ -41,7 +41,7 @@ internal spec fn Relay.state(self) -> State {
   State { header: Header { version: @version, history: @history }, contents: @cells.contents() }
 }
 
-// Starts a relay from the bytes of Directory.snapshot.
+// Starts a relay from a snapshot, which may be a directory's or a relay's.
 pub fn Relay.new(snapshot: [u8]) -> Relay fails Refusal {
   claim succeeds == (state_in(snapshot) is not none)
   claim if succeeds { result.state() == state_in(snapshot) }
@@ -134,6 +134,14 @@ pub fn Relay.catch_up(edit self, snapshot: [u8]) fails Refusal {
   @cells.load(image)
   @version = message.header.version
   @history = message.header.history
+}
+
+// Returns the snapshot that headquarters would give at the relay's version, to restart from or to
+// pass to a neighbor.
+pub fn Relay.snapshot(self) -> List<u8> {
+  claim state_in(result) == @state()
+
+  wire.encode_snapshot(Header { version: @version, history: @history }, @cells.image())
 }
 
 // Two directories can give out the same version, if one is a copy or a generation was used twice.

@@ -296,3 +296,15 @@ test "a patch with no cells moves the relay on, and is then stale" {
   expect_refusal(edit relay, patch, :stale)
   expect relay.catch_up(first) fails :stale
 }
+
+test "a relay starts or catches up from another relay's snapshot" {
+  var directory = small_directory(), relay = Relay.new(directory.snapshot()), behind = copy relay
+  relay.apply(directory.reassign(4_000_000_001, 512).bytes)
+  expect relay.snapshot() == directory.snapshot()
+
+  var restarted = Relay.new(relay.snapshot())
+  behind.catch_up(relay.snapshot())
+  expect restarted == relay and behind == relay
+  restarted.apply(directory.reassign(4_000_000_002, 9).bytes)
+  expect restarted.lookup(4_000_000_001) == 512 and restarted.lookup(4_000_000_002) == 9
+}

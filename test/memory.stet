@@ -1,5 +1,5 @@
 // Checks that a relay never holds more than its arrays and one message, even while it replaces the
-// arrays. Only the built program can show that.
+// arrays or makes a snapshot. Only the built program can show that.
 
 import crc
 import othello { Relay }
@@ -46,6 +46,11 @@ fn main() {
   relabel(edit message, 'S', 9)
   relay.catch_up(message)
   check_peak("catching up")
+
+  checksum = wire.checksum_of(message)
+  _ = take message
+  if wire.checksum_of(relay.snapshot()) != checksum { panic("broken: the snapshot is the same") }
+  check_peak("making a snapshot")
 
   if relay.version.sequence != 9 or relay.lookup(5) != 0 { panic("broken: the relay followed") }
 }

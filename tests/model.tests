@@ -101,6 +101,7 @@ fn expect_to_match_model(generation: u64, steps: [Step]) -> Int {
 
     expect not plain.has_cycle(cells_of(directory).layout, owners.keys())
     expect directory.size() == owners.size and relay.version == directory.version
+    expect relay.snapshot() == directory.snapshot()
     for n in 0..24 { expect directory.lookup(u64(n)) == owners.get(u64(n)) }
     for meter, collector in owners { expect relay.lookup(meter) == collector }
   }
