@@ -18,7 +18,7 @@ pub type Refusal =
   | wrong_kind      // It's a snapshot where a patch was needed, or the other way around.
   | stale           // It's from the relay's own generation, and the relay is past it. Drop it.
   | gap             // The relay has missed something before it. Ask for that, or for a snapshot.
-  | diverged        // It has the next number, but follows other patches. Ask for a snapshot.
+  | diverged        // It follows other patches than the relay has had. Ask for a snapshot.
   | old_generation  // It's late, or headquarters is behind the relay. Compare their versions.
 
 Refusal is Shown {
@@ -80,9 +80,19 @@ pub fn Relay.apply(edit self, patch: [u8]) fails Refusal {
 
   // These read the patch's own bytes, so they don't depend on the decoder.
   claim if succeeds { wire.is_sealed(patch) and patch.le32(17) == old @history }
-  claim if succeeds { patch.le64(1) == old @version.generation }
-  claim if succeeds {
+  claim if succeeds and patch.first() != 'H' { patch.le64(1) == old @version.generation }
+  claim if succeeds and patch.first() != 'H' {
     patch.le64(9) is some(sequence) and sequence == old @version.sequence + 1
+  }
+
+  claim if succeeds and patch.first() == 'H' {
+    patch.le64(21) == old @version.generation and patch.le64(29) == old @version.sequence
+  }
+
+  claim if succeeds and patch.first() == 'H' {
+    @version.generation > old @version.generation
+      and @version.sequence == 0
+      and identical(@cells, old @cells)
   }
 
   claim if succeeds {
@@ -109,6 +119,7 @@ pub fn Relay.apply(edit self, patch: [u8]) fails Refusal {
       @check_follows(message.header)
       flip_group(edit @cells, group)
     }
+    :handover(start) => @check_handover(message.header, start)
   }
 
   @version = message.header.version
@@ -149,6 +160,14 @@ pub fn Relay.snapshot(self) -> List<u8> {
 fn Relay.check_follows(self, header: Header) fails Refusal {
   check_is_next(header.version, @version)
   if header.history != @history { fail :diverged }
+}
+
+// A relay that's past the handover's start has had a change that headquarters has since lost.
+fn Relay.check_handover(self, header: Header, start: Version) fails Refusal {
+  if header.version.generation < @version.generation { fail :old_generation }
+  if header.version.generation == @version.generation { fail :stale }
+  if @version < start { fail :gap }
+  if @version != start or header.history != @history { fail :diverged }
 }
 
 fn check_is_next(offered: Version, current: Version) fails Refusal {

@@ -308,3 +308,47 @@ test "a relay starts or catches up from another relay's snapshot" {
   restarted.apply(directory.reassign(4_000_000_002, 9).bytes)
   expect restarted.lookup(4_000_000_001) == 512 and restarted.lookup(4_000_000_002) == 9
 }
+
+fn handover(generation: u64, start: Version, history: u32) -> List<u8> {
+  wire.encode_handover(generation, Header { version: start, history })
+}
+
+test "a handover takes a relay to a new generation, and changes no cell" {
+  var relay = Relay.new(small_directory().snapshot())
+  before = copy relay
+  patch = handover(each(u64(201), u64.max_value()), relay.version, relay.history)
+  relay.apply(patch)
+  expect relay.version.generation == patch.le64(1) and relay.version.sequence == 0
+  expect relay.cells == before.cells
+  expect_refusal(edit relay, patch, :stale)
+}
+
+test "the first reason that fits a handover is the one that's given" {
+  var directory = small_directory(), relay = Relay.new(directory.snapshot())
+  relay.apply(directory.reassign(4_000_000_001, 512).bytes)
+  cases: List<(u64, u64, u64, Refusal)> = [
+    (199, 198, 1, :old_generation),
+    (200, 199, 1, :stale),
+    (201, 200, 2, :gap),
+    (202, 201, 0, :gap),
+    (201, 200, 0, :diverged),
+    (201, 199, 1, :diverged),
+    (201, 199, 2, :diverged),
+  ]
+
+  history = relay.history ^ each(u32(0), 1)
+  for (next, generation, sequence, refusal) in cases {
+    expect_refusal(edit relay, handover(next, Version { generation, sequence }, history), refusal)
+  }
+
+  expect_refusal(edit relay, handover(201, relay.version, relay.history ^ 1), :diverged)
+}
+
+test "a handover isn't a snapshot, and one of the wrong length is refused" {
+  var relay = Relay.new(small_directory().snapshot())
+  patch = handover(201, relay.version, relay.history)
+  expect Relay.new(patch) fails :wrong_kind
+  expect relay.catch_up(patch) fails :wrong_kind
+  for bytes in resized(patch) { expect_refusal(edit relay, bytes, :damaged) }
+  relay.apply(patch)
+}

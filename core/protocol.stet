@@ -3,7 +3,7 @@
 
 import ./cells { Cell, Contents, Meter, fits }
 import ./graph { Cut, are_distinct, crosses }
-import ./wire { Body, Header, Version }
+import ./wire { Body, Header, Message, Version }
 
 // All that a relay knows. Headquarters has one too, beside its graph.
 pub spec data State { header: Header, contents: Contents }
@@ -25,7 +25,7 @@ pub spec fn version_of_patch(patch: [u8]) -> Version? {
 // The state that a patch leads to, or none if it has to be refused.
 pub spec fn State.after(self, patch: [u8]) -> State? {
   message = try wire.decode(patch)
-  if not follows(message.header, @header) { return none }
+  if not follows(message, @header) { return none }
 
   header = Header { version: message.header.version, history: wire.checksum_of(patch) }
   State { header, contents: try changed_by(@contents, message.body) }
@@ -37,6 +37,7 @@ pub spec fn changed_by(contents: Contents, body: Body) -> Contents? {
   match body {
     :snapshot(_) => none
     :rebuild(image) => image.contents()
+    :handover(_) => contents
     :group(group) => {
       if not can_flip(contents, group.cells(), group.difference) { return none }
       flipped(contents, group.cells(), group.difference)
@@ -44,7 +45,12 @@ pub spec fn changed_by(contents: Contents, body: Body) -> Contents? {
   }
 }
 
-pub spec fn follows(offered: Header, current: Header) -> Bool {
+pub spec fn follows(message: Message, current: Header) -> Bool {
+  offered = message.header
+  if message.body is :handover(start) {
+    return start == current.version and offered.history == current.history
+  }
+
   offered.version.generation == current.version.generation
     and offered.version.sequence == current.version.sequence + 1
     and offered.history == current.history

@@ -1,6 +1,7 @@
 // The messages that headquarters sends to relays. All numbers are little-endian.
 //
-//   1 byte    the kind: 'S' for a snapshot, 'R' for a rebuild's patch, or 'P' for one group's patch
+//   1 byte    the kind: 'S' for a snapshot, 'R' for a rebuild's patch, 'P' for one group's patch,
+//             or 'H' for a handover
 //   8 bytes   the generation
 //   8 bytes   the sequence number
 //   4 bytes   the history
@@ -23,7 +24,13 @@
 //   4 bytes   the number to XOR into each of the cells
 //   the rest  the cells' numbers, in 4 bytes each
 //
-// So each body begins by fixing its own size, and a cut is found without the checksum's help.
+// A handover is the patch that begins a restored directory's generation, so its sequence number is
+// 0. Its body is the version that it leaves from:
+//
+//   8 bytes   the generation, which is lower than the handover's own
+//   8 bytes   the sequence number
+//
+// So each message begins by fixing its own size, and a cut is found without the checksum's help.
 //
 // Never use the kind 'G'. Older relays read it as a group's patch that has no count.
 
@@ -35,6 +42,7 @@ import ./cells { ArraySize, Cell, Image, Layout, Width, packed_size }
 const header_size = 21
 const image_header_size = 21
 const group_header_size = 8
+const handover_size = 16
 const checksum_size = 4
 
 // Says which directory a state comes from, and how many patches that had emitted.
@@ -63,7 +71,7 @@ pub spec fn Group.cells(self) -> [Cell] {
   range_list(0, @size()).map(at => @cell(at))
 }
 
-pub type Body = snapshot(Image) | rebuild(Image) | group(Group)
+pub type Body = snapshot(Image) | rebuild(Image) | group(Group) | handover(Version)
 
 pub data Header { version: Version, history: u32 }
 
@@ -109,6 +117,23 @@ pub fn encode_group(header: Header, difference: u32, group: [Cell]) -> List<u8> 
   bytes.put_le32(u32(group.size))
   bytes.put_le32(difference)
   bytes.put_le32s(group, cell => cell)
+  seal(bytes)
+}
+
+pub fn encode_handover(generation: u64, start: Header) -> List<u8> {
+  spec header = Header { ..start, version: Version { generation, sequence: 0 } }
+
+  proved require generation > start.version.generation
+  claim decode(result) == Message { header, body: :handover(start.version) }
+  claim result.size <= 64
+
+  // Older relays know only these kinds, and refuse any other.
+  claim result.first() is some(kind) and kind is not 'S' | 'R' | 'G' | 'P'
+
+  version = Version { generation, sequence: 0 }
+  var bytes = begin('H', Header { version, history: start.history }, handover_size)
+  bytes.put_le64(start.version.generation)
+  bytes.put_le64(start.version.sequence)
   seal(bytes)
 }
 
@@ -173,14 +198,15 @@ pub fn decode(bytes: [u8]) -> Message? {
   end = bytes.size - checksum_size
   if checksum_of(bytes) != crc.crc32c(0, bytes[..end]) { return none }
 
+  version = Version { generation: bytes.load_le64(1), sequence: bytes.load_le64(9) }
   body: Body = match bytes[0] {
     'S' => :snapshot(try decode_image(bytes[header_size..end]))
     'R' => :rebuild(try decode_image(bytes[header_size..end]))
     'P' => :group(try decode_group(bytes[header_size..end]))
+    'H' => :handover(try decode_handover(bytes[header_size..end], version))
     else => return none
   }
 
-  version = Version { generation: bytes.load_le64(1), sequence: bytes.load_le64(9) }
   Message { header: Header { version, history: bytes.load_le32(17) }, body }
 }
 
@@ -199,4 +225,11 @@ fn decode_group(body: [u8]) -> Group? {
   numbers = body[group_header_size..]
   if numbers.size != 4 * Int(body.load_le32(0)) { return none }
   Group { difference: body.load_le32(4), numbers }
+}
+
+fn decode_handover(body: [u8], version: Version) -> Version? {
+  if body.size != handover_size { return none }
+  start = Version { generation: body.load_le64(0), sequence: body.load_le64(8) }
+  if version.sequence != 0 or version.generation <= start.generation { return none }
+  start
 }

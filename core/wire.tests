@@ -89,3 +89,20 @@ test "a group's patch reads back" (sent: Header, difference: u32, numbers: List<
   expect message.header == sent and group.difference == difference
   expect List.filled_by(group.size(), at => group.cell(at)) == numbers
 }
+
+test "a handover, worked by hand" {
+  version = Version { generation: 0x8887_8685_8483_8281, sequence: 0x9897_9695_9493_9291 }
+  bytes = encode_handover(0xb8b7_b6b5_b4b3_b2b1, Header { version, history: 0xa4a3_a2a1 })
+  expect bytes[0] == 'H'
+  expect codec.hex(bytes[1..21]) == "b1b2b3b4b5b6b7b8" + "0000000000000000" + "a1a2a3a4"
+  expect codec.hex(bytes[21..37]) == "8182838485868788" + "9192939495969798"
+  expect bytes[37..] == crc.crc32c(0, bytes[..37]).le_bytes()
+  expect decode(bytes)?.body is some(:handover(start)) and start == version
+}
+
+test "a handover that doesn't begin a later generation is refused, even with a good checksum" {
+  bytes = encode_handover(0x0103, header)
+  expect decode(bytes) is not none
+  expect decode(with_byte(bytes, 9, 1)) is none
+  for low_byte in [1, 2] { expect decode(with_byte(bytes, 1, u8(low_byte))) is none }
+}
