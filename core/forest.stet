@@ -50,17 +50,50 @@ pub fn Forest.new(layout: Layout, meters: [Meter], take collectors: List<Collect
   claim result.is_valid() and result.layout == layout
   claim result.meter_list() == meters and result.collectors == collectors
 
-  edges = meters.map(meter => Edge { meter, next: [no_edge; 2] })
-  var forest = Forest {
-    layout,
-    first_edges: [],
-    edges,
-    collectors,
-    stamps: proof_only(unlinked(0)),
-  }
-
+  var forest = without_lists(layout, meters, collectors)
   forest.relink(layout)
   forest
+}
+
+// Makes a forest again from another's link_order. Returns none unless that has each edge once.
+pub fn Forest.linked_in(
+  order: [EdgeId],
+  layout: Layout,
+  meters: [Meter],
+  take collectors: List<Collector>,
+) -> Forest? {
+  require meters.size == collectors.size
+  proved require meters.size < no_edge, are_distinct(meters)
+  claim terminates
+  claim (result is not none) == has_each_edge_once(order, meters.size)
+  claim if result is some(forest) {
+    forest.is_valid()
+      and forest.layout == layout
+      and forest.meter_list() == meters
+      and forest.collectors == collectors
+  }
+
+  if order.size != meters.size { return none }
+  var forest = without_lists(layout, meters, collectors)
+  var is_linked = List.filled(meters.size, false)
+  forest.unlink_all(layout)
+  for at, id in order {
+    if id >= meters.size or is_linked[id] { return none }
+    if order.get(at + lookahead) is some(later) { forest.prefetch_lists(later) }
+    is_linked[id] = true
+    forest.link(id)
+  }
+
+  forest
+}
+
+pub spec fn has_each_edge_once(order: [EdgeId], count: Int) -> Bool {
+  order.size == count and are_distinct(order) and every id in order { id < count }
+}
+
+fn without_lists(layout: Layout, meters: [Meter], take collectors: List<Collector>) -> Forest {
+  edges = meters.map(meter => Edge { meter, next: [no_edge; 2] })
+  Forest { layout, first_edges: [], edges, collectors, stamps: proof_only(unlinked(0)) }
 }
 
 // Moves every edge to the cells that a new layout gives it.
@@ -69,22 +102,57 @@ pub fn Forest.relink(edit self, layout: Layout) {
   claim @is_valid() and @layout == layout
   claim @meter_list() == (old self).meter_list() and @collectors == old @collectors
 
+  @unlink_all(layout)
+  for id in 0..@edges.size {
+    invariant every other, stamp in @stamps.of_edges { (stamp > 0) == (other < id) }
+
+    @prefetch_lists(id + lookahead)
+    @link(u32(id))
+  }
+}
+
+// Gives each of a layout's cells an empty list.
+fn Forest.unlink_all(edit self, layout: Layout) {
   @layout = layout
   @stamps = proof_only(unlinked(@edges.size))
   @first_edges.clear()
   @first_edges.reserve_exact(layout.cell_count())
   @first_edges.grow_by(layout.cell_count(), no_edge)
-  for id in 0..@edges.size {
-    invariant every other, stamp in @stamps.of_edges { (stamp > 0) == (other < id) }
+}
 
-    if @edges.get(id + lookahead) is some(later) {
-      (first, second) = layout.cells_of(later.meter)
-      @first_edges.prefetch(first)
-      @first_edges.prefetch(second)
-    }
-
-    @link(u32(id))
+inline fn Forest.prefetch_lists(self, id: Int) {
+  if @edges.get(id) is some(edge) {
+    (first, second) = @layout.cells_of(edge.meter)
+    @first_edges.prefetch(first)
+    @first_edges.prefetch(second)
   }
+}
+
+// Returns an order to link the edges in that gives these very lists, so each edge comes after those
+// that are behind it. The lists decide the order of a patch's cells, and once a meter has been
+// removed, they no longer follow from the edges' ids.
+pub fn Forest.link_order(self) -> List<EdgeId> {
+  proved require @is_valid()
+  claim terminates
+  claim has_each_edge_once(result, @size())
+
+  var order = List<EdgeId>(), is_listed = List.filled(@size(), false), waiting = List<EdgeId>()
+  order.reserve_exact(@size())
+  for start in 0..@size() {
+    if not is_listed[start] { waiting.push(u32(start)) }
+    while waiting.last() is some(id) {
+      if @edges[id].next.first_where(next => next != no_edge and not is_listed[next])
+          is some(older) {
+        waiting.push(older)
+      } else {
+        _ = waiting.pop()
+        is_listed[id] = true
+        order.push(id)
+      }
+    }
+  }
+
+  order
 }
 
 pub fn Forest.meters(self) -> List<Meter> {

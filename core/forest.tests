@@ -61,3 +61,27 @@ test "removing meters leaves the rest of the graph" (first_seed: u64, removals: 
 
   expect_to_hold(forest, meters)
 }
+
+// The arrays are crowded, so that the lists are long.
+test "a forest's link order gives the same lists" (first_seed: u64, toggles: List<u8>) {
+  layout = Layout { array_size: each(1, 5), first_seed, second_seed: 1 }
+  var forest = Forest.new(layout, List.filled_by(30, n => u64(n)), List.filled(30, u32(0)))
+  for toggle in toggles {
+    meter = u64(toggle % 40)
+    if forest.find(meter) is some(id) { forest.remove(id) } else { forest.insert(meter, 1) }
+  }
+
+  remade = Forest.linked_in(forest.link_order(), layout, forest.meters(), forest.collectors)
+    else panic("the order has each edge once")
+  expect remade.first_edges == forest.first_edges and remade.edges == forest.edges
+}
+
+test "a link order has to have each edge once" {
+  layout = Layout { array_size: 4, first_seed: 1, second_seed: 2 }
+  orders: List<List<EdgeId>> = [[], [0], [1, 1], [0, 2], [0, no_edge], [0, 1, 0]]
+  for order in orders {
+    expect Forest.linked_in(order, layout, [5, 6], [1, 2]) is none
+  }
+
+  expect Forest.linked_in([1, 0], layout, [5, 6], [1, 2]) is not none
+}
