@@ -183,6 +183,12 @@ pub inline fn Cells.filled_by(layout: Layout, width: Width, value_at: fn(Int) ->
 pub data Image { layout: Layout, width: Width, packed: [u8] }
   where packed.size == packed_size(layout, width)
 
+// The bits that fill out the last byte are all zeros.
+pub fn Image.ends_in_zeros(self) -> Bool {
+  used = @layout.cell_count() * @width - 8 * (@packed.size - 1)
+  Int(@packed[@packed.size - 1]) >> used == 0
+}
+
 pub fn Cells.of(image: Image) -> Cells {
   claim result.contents() == image.contents()
 

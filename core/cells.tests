@@ -64,3 +64,12 @@ test "a batch of lookups agrees with one at a time" {
   cells.lookup_all(meters, edit collectors)
   expect collectors == meters.map(meter => cells.lookup(meter))
 }
+
+test "only the bits after the last cell have to be zeros" {
+  layout = Layout { array_size: 1, first_seed: 0, second_seed: 0 }
+  expect Image { layout, width: 5, packed: [0xff, 0x03] }.ends_in_zeros()
+  expect Image { layout, width: 4, packed: [0xff] }.ends_in_zeros()
+  for bit in 2..8 {
+    expect not Image { layout, width: 5, packed: [0, u8(1) << bit] }.ends_in_zeros()
+  }
+}

@@ -45,6 +45,8 @@ pub fn solve(
     every at, meter in meters { result.contents().lookup(meter) == collectors[at] }
   }
 
+  claim if succeeds { are_last_seeds(result.layout, seed_state) }
+
   var nodes = List.filled(2 * array_size, Node {}), leaves = List<Cell>()
   loop {
     first_seed = splitmix.next(edit seed_state)
@@ -66,6 +68,26 @@ pub fn solve(
     if find_duplicate(nodes, layout, meters) is some(meter) { fail Duplicate { meter } }
     nodes.fill(Node {})
   }
+}
+
+// The layout has the two seeds whose draw left this state.
+pub fn are_last_seeds(layout: Layout, seed_state: u64) -> Bool {
+  layout.first_seed == splitmix.mix(seed_state -% splitmix.increment)
+    and layout.second_seed == splitmix.mix(seed_state)
+}
+
+// Returns whether the meters' graph has no cycle under these seeds, and no meter twice.
+pub fn can_peel(layout: Layout, meters: [Meter], collectors: [Collector], width: Width) -> Bool {
+  spec edges = Edges { layout, meters, collectors }
+
+  require meters.size == collectors.size, meters.size <= u32.max_value()
+  proved require every collector in collectors { fits(collector, width) }
+  claim terminates
+  claim result == (are_distinct(meters) and is_acyclic(layout, meters))
+
+  var nodes = List.filled(layout.cell_count(), Node {}), leaves = List<Cell>()
+  add_edges(edit nodes, layout, meters, collectors)
+  peel(edit nodes, edit leaves, proof_only(edges), proof_only(width)) == meters.size
 }
 
 fn add_edges(edit nodes: [Node], layout: Layout, meters: [Meter], collectors: [Collector]) {

@@ -44,3 +44,19 @@ test "a meter that's listed more than once is reported" {
   collectors = List.filled(meters.size, u32(1))
   expect solve(meters, collectors, 120, 1, edit seed_state) fails Duplicate { meter: 42 }
 }
+
+test "a graph can be peeled exactly when it has no cycle" (first_seed: u64, numbers: List<u8>) {
+  layout = Layout { array_size: each(2, 12, 100), first_seed, second_seed: 1 }
+  meters = numbers.map(number => u64(number))
+  collectors = numbers.map(number => u32(number))
+  expect can_peel(layout, meters, collectors, 8) == not plain.has_cycle(layout, meters)
+}
+
+test "the seeds that were drawn last are known from the state" (seed: u64) {
+  var seed_state = seed
+  earlier = solve([5, 6], [1, 0], 2, 1, edit seed_state).layout
+  layout = solve([5, 6], [1, 0], 2, 1, edit seed_state).layout
+  expect are_last_seeds(layout, seed_state)
+  expect not are_last_seeds(Layout { ..layout, first_seed: earlier.first_seed }, seed_state)
+  expect not are_last_seeds(Layout { ..layout, second_seed: earlier.second_seed }, seed_state)
+}
