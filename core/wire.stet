@@ -36,8 +36,10 @@
 
 must not panic
 
+part save_format
+
 import crc
-import ./cells { ArraySize, Cell, Image, Layout, Width, packed_size }
+import ./cells { ArraySize, Cell, Image, Layout, Meter, Width, packed_size }
 
 const header_size = 21
 const image_header_size = 21
@@ -93,13 +95,20 @@ fn encode_image(kind: u8, header: Header, image: Image) -> List<u8> {
   claim is_framed(result, kind, header) and decode_image(body_of(result)) == image
 
   var bytes = begin(kind, header, image_header_size + image.packed.size)
+  put_image(edit bytes, image)
+  prove has_header(bytes, kind, header)
+  seal(bytes)
+}
+
+fn put_image(edit bytes: List<u8>, image: Image) {
+  claim bytes.size == old bytes.size + image_header_size + image.packed.size
+  claim bytes[..old bytes.size] == old bytes and decode_image(bytes[old bytes.size..]) == image
+
   bytes.push(u8(image.width))
   bytes.put_le32(u32(image.layout.array_size))
   bytes.put_le64(image.layout.first_seed)
   bytes.put_le64(image.layout.second_seed)
   bytes.extend(image.packed)
-  prove has_header(bytes, kind, header)
-  seal(bytes)
 }
 
 pub fn encode_group(header: Header, difference: u32, group: [Cell]) -> List<u8> {
@@ -194,20 +203,32 @@ pub fn decode(bytes: [u8]) -> Message? {
   claim if result is not none { is_sealed(bytes) }
   claim if bytes.first() == 'G' { result is none }
 
-  if bytes.size < header_size + checksum_size { return none }
-  end = bytes.size - checksum_size
-  if checksum_of(bytes) != crc.crc32c(0, bytes[..end]) { return none }
-
-  version = Version { generation: bytes.load_le64(1), sequence: bytes.load_le64(9) }
+  content = try unseal(bytes)
+  header = header_of(bytes)
   body: Body = match bytes[0] {
-    'S' => :snapshot(try decode_image(bytes[header_size..end]))
-    'R' => :rebuild(try decode_image(bytes[header_size..end]))
-    'P' => :group(try decode_group(bytes[header_size..end]))
-    'H' => :handover(try decode_handover(bytes[header_size..end], version))
+    'S' => :snapshot(try decode_image(content))
+    'R' => :rebuild(try decode_image(content))
+    'P' => :group(try decode_group(content))
+    'H' => :handover(try decode_handover(content, header.version))
     else => return none
   }
 
-  Message { header: Header { version, history: bytes.load_le32(17) }, body }
+  Message { header, body }
+}
+
+// Returns the body, if there's a whole header and the checksum is right.
+inline fn unseal(bytes: [u8]) -> [u8]? {
+  if bytes.size < header_size + checksum_size { return none }
+  end = bytes.size - checksum_size
+  if checksum_of(bytes) != crc.crc32c(0, bytes[..end]) { return none }
+  bytes[header_size..end]
+}
+
+inline fn header_of(bytes: [u8]) -> Header {
+  require bytes.size >= header_size
+
+  version = Version { generation: bytes.load_le64(1), sequence: bytes.load_le64(9) }
+  Header { version, history: bytes.load_le32(17) }
 }
 
 fn decode_image(body: [u8]) -> Image? {

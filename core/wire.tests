@@ -106,3 +106,43 @@ test "a handover that doesn't begin a later generation is refused, even with a g
   expect decode(with_byte(bytes, 9, 1)) is none
   for low_byte in [1, 2] { expect decode(with_byte(bytes, 1, u8(low_byte))) is none }
 }
+
+fn sample_save() -> Save {
+  Save {
+    header,
+    capacity: 0xa4a3_a2a1,
+    seed_state: 0xb8b7_b6b5_b4b3_b2b1,
+    meters: [0xc8c7_c6c5_c4c3_c2c1, 7],
+    link_order: [0xd4d3_d2d1, 0],
+    image: Image { layout, width: 3, packed: [0x0e, 0x0f] },
+  }
+}
+
+test "a save, worked by hand" {
+  bytes = encode_save(sample_save())
+  expect bytes[0] == 'D' and bytes[1..21] == sample_snapshot()[1..21]
+  expect codec.hex(bytes[21..37]) == "02000000" + "a1a2a3a4" + "b1b2b3b4b5b6b7b8"
+  expect codec.hex(bytes[37..53]) == "c1c2c3c4c5c6c7c8" + "0700000000000000"
+  expect codec.hex(bytes[53..61]) == "d1d2d3d4" + "00000000"
+  expect bytes[61..84] == sample_snapshot()[21..44]
+  expect bytes[84..] == crc.crc32c(0, bytes[..84]).le_bytes()
+  expect decode_save(bytes) == sample_save()
+}
+
+test "a save isn't a message, and no other kind is a save" {
+  bytes = encode_save(sample_save())
+  expect decode(bytes) is none and decode_save(sample_snapshot()) is none
+  for kind in "SRPHG".bytes { expect decode_save(with_byte(bytes, 0, kind)) is none }
+}
+
+test "a save that doesn't match its count is refused, even with a good checksum" {
+  bytes = encode_save(sample_save())
+  for size in 0..=88 {
+    expect (decode_save(seal(copy bytes[..size])) is not none) == (size == 84)
+  }
+
+  for count in [0, 1, 3] { expect decode_save(with_byte(bytes, 21, u8(count))) is none }
+
+  // With 0x40 in its top byte, twelve times the count would wrap around to the right size.
+  for at in 22..25 { expect decode_save(with_byte(bytes, at, 0x40)) is none }
+}

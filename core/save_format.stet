@@ -1,0 +1,64 @@
+// The bytes of a directory's save. It begins and ends as a message does, with the kind 'D', which
+// no relay reads. Its body is:
+//
+//   4 bytes       how many meters there are
+//   4 bytes       how many there's room for
+//   8 bytes       the state that the next seeds are drawn from
+//   8 bytes each  the meters, in the order of their edges
+//   4 bytes each  the edges' ids, in the order to link them in
+//   the rest      an image of both arrays, as in a snapshot
+//
+// It has no collectors, since the arrays give those.
+
+part of wire
+
+const save_header_size = 16
+
+pub data Save {
+  header: Header,
+  capacity: u32,
+  seed_state: u64,
+  meters: List<Meter>,
+  link_order: List<u32>,
+  image: Image,
+}
+
+pub fn encode_save(save: Save) -> List<u8> {
+  proved require save.link_order.size == save.meters.size, save.meters.size <= u32.max_value()
+  claim decode_save(result) == save
+  claim decode(result) is none
+  claim result.size == 62 + 12 * save.meters.size + save.image.packed.size
+
+  image_size = image_header_size + save.image.packed.size
+  var bytes = begin('D', save.header, save_header_size + 12 * save.meters.size + image_size)
+  bytes.put_le32(u32(save.meters.size))
+  bytes.put_le32(save.capacity)
+  bytes.put_le64(save.seed_state)
+  bytes.put_le64s(save.meters, meter => meter)
+  bytes.put_le32s(save.link_order, id => id)
+  put_image(edit bytes, save.image)
+  seal(bytes)
+}
+
+// Returns none unless the bytes are exactly one whole, undamaged save. It doesn't ask whether a
+// directory could have those contents.
+pub fn decode_save(bytes: [u8]) -> Save? {
+  claim if result is not none { is_sealed(bytes) and bytes[0] == 'D' }
+
+  body = try unseal(bytes)
+  if bytes[0] != 'D' or body.size < save_header_size { return none }
+  count = Int(body.load_le32(0))
+  order_start = save_header_size + 8 * count
+  image_start = order_start + 4 * count
+  if body.size < image_start { return none }
+
+  image = try decode_image(body[image_start..])
+  Save {
+    header: header_of(bytes),
+    capacity: body.load_le32(4),
+    seed_state: body.load_le64(8),
+    meters: List.filled_by(count, at => body.load_le64(save_header_size + 8 * at)),
+    link_order: List.filled_by(count, at => body.load_le32(order_start + 4 * at)),
+    image,
+  }
+}
