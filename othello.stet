@@ -8,12 +8,14 @@ pub module
 
 must only panic explicitly
 
+part restarts
+
 import ./core/cells { ArraySize, Cell, Cells, Contents, fits }
 import ./core/forest { Forest, Walks }
 import ./core/graph { Cut, are_distinct, is_acyclic, is_group_beside }
 import ./core/peeling
 import ./core/protocol { State, changed_by, flipped, state_in }
-import ./core/wire { Header }
+import ./core/wire { Header, Save }
 import ./relay
 
 pub type Width = cells.Width

@@ -182,3 +182,36 @@ test "a relay follows changes in the middle of a long path" {
 
   for meter, owner in owners { expect relay.lookup(meter) == owner }
 }
+
+test "a save that no directory could give is refused, even with a good checksum" {
+  directory = Directory.new(Settings { collector_bits: 5, generation: 1 }, [(0, 1), (1, 2)])
+  bytes = directory.save()
+  save = wire.decode_save(bytes) else panic("it's undamaged")
+  expect load(wire.encode_save(save)) is not none
+
+  layout = save.image.layout
+  var twin = u64(1), stray = copy save.image.packed
+  while layout.cells_of(twin) != layout.cells_of(0) { twin += 1 }
+  stray[stray.size - 1] |= 0x80
+  impossible = [
+    Save { ..save, meters: [0, 0] },
+    Save { ..save, meters: [0, twin] },
+    Save { ..save, link_order: [1, 1] },
+    Save { ..save, link_order: [0, 2] },
+    Save { ..save, capacity: 17 },
+    Save { ..save, capacity: 19 },
+    Save { ..save, capacity: u32.max_value() },
+    Save { ..save, seed_state: save.seed_state ^ 1 },
+    Save { ..save, image: cells.Image { ..save.image, packed: stray } },
+  ]
+
+  for wrong in impossible {
+    expect Directory.restore(wire.encode_save(wrong), 2) fails :damaged
+  }
+}
+
+test "a save with more meters than room is refused, though they make no cycle" {
+  bytes = Directory.new(Settings { ..settings, capacity: 0 }).save()
+  save = wire.decode_save(bytes) else panic("it's undamaged")
+  expect load(wire.encode_save(Save { ..save, meters: [5], link_order: [0] })) is none
+}
