@@ -206,7 +206,7 @@ test "a save that no directory could give is refused, even with a good checksum"
   ]
 
   for wrong in impossible {
-    expect Directory.restore(wire.encode_save(wrong), 2) fails :damaged
+    expect Directory.restore(wire.encode_save(wrong), [], 2) fails :damaged
   }
 }
 
@@ -214,4 +214,22 @@ test "a save with more meters than room is refused, though they make no cycle" {
   bytes = Directory.new(Settings { ..settings, capacity: 0 }).save()
   save = wire.decode_save(bytes) else panic("it's undamaged")
   expect load(wire.encode_save(Save { ..save, meters: [5], link_order: [0] })) is none
+}
+
+test "a log that runs out of sequence numbers is refused, and doesn't crash the restore" {
+  var directory = Directory.new(settings, [(5, 1)])
+  directory.version.sequence = u64.max_value() - 1
+  save = directory.save()
+  change = each(Entry.add(6, 1), :reassign(5, 3))
+  expect Directory.restore(save, [:reassign(5, 2), change], 3) fails :bad_entry(
+    1,
+    :out_of_sequence_numbers,
+  )
+  expect Directory.restore(save, [:reassign(5, 2), :restore(2), change], 3).patches.size == 4
+  expect Directory.restore(save, [:reassign(5, 2), :remove(5)], 3).directory.size() == 0
+}
+
+test "a restore's refusal says which entry is bad, and why" {
+  error = RestoreError.bad_entry(1, :refused(:not_registered(5)))
+  expect "{error}" == "log entry 1 (from 0) can't be carried out: meter 5 isn't registered"
 }

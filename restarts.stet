@@ -2,19 +2,37 @@
 
 part of othello
 
-// Why a directory couldn't be restored.
-pub type RestoreError = damaged | generation_too_low
+// One thing that has happened since a save: a change that the directory accepted, or a restore with
+// its generation.
+pub type Entry = add(Meter, Collector) | reassign(Meter, Collector) | remove(Meter) | restore(u64)
+
+// Why a log's entry can't be carried out.
+pub type EntryError = refused(Error) | generation_too_low | out_of_sequence_numbers
+
+EntryError is Shown {
+  fn text(self) -> Text {
+    match self {
+      :refused(error) => "{error}"
+      :generation_too_low => "its generation isn't higher than the one before it"
+      :out_of_sequence_numbers => "its generation has used all of its sequence numbers"
+    }
+  }
+}
+
+// Why a directory couldn't be restored. A bad entry has its index in the log, which counts from 0.
+pub type RestoreError = damaged | bad_entry(Size, EntryError) | generation_too_low
 
 RestoreError is Shown {
   fn text(self) -> Text {
     match self {
       :damaged => "the save is incomplete or damaged"
+      :bad_entry(index, reason) => "log entry {index} (from 0) can't be carried out: {reason}"
       :generation_too_low => "the new generation isn't higher than the one before it"
     }
   }
 }
 
-// Send all of the patches to every relay, in order. The last is the handover.
+// The patches are the log's, as they were first given, and then the handover. Send them in order.
 pub data Restored { directory: Directory, patches: List<Patch> }
 
 // Returns bytes that hold all of the directory. Unlike a snapshot, they have the meters' numbers.
@@ -32,13 +50,20 @@ pub fn Directory.save(self) -> List<u8> {
   })
 }
 
-// Makes a directory again from a save, at a higher generation.
-pub fn Directory.restore(save: [u8], generation: u64) -> Restored fails RestoreError {
+// Makes a directory again from a save and the log of what has happened since, at a higher
+// generation. Add that generation to the log before you send any of the patches.
+pub fn Directory.restore(save: [u8], log: [Entry], generation: u64) -> Restored fails RestoreError {
   claim never panics
 
   var directory = load(save) else fail :damaged
-  handover = directory.hand_over(generation) else fail :generation_too_low
-  Restored { directory, patches: [handover] }
+  var patches = List<Patch>()
+  for index, entry in log {
+    patch = directory.replay(entry) catch reason { fail :bad_entry(index, reason) }
+    if take patch is some(made) { patches.push(made) }
+  }
+
+  patches.push(directory.hand_over(generation) else fail :generation_too_low)
+  Restored { directory, patches }
 }
 
 // Returns the directory as it was when it was saved, or none if no directory gives such a save.
@@ -63,6 +88,24 @@ fn load(bytes: [u8]) -> Directory? {
     history: save.header.history,
     capacity,
     version: save.header.version,
+  }
+}
+
+// Carries an entry out again, and returns its patch unless it's a removal.
+fn Directory.replay(edit self, entry: Entry) -> Patch? fails EntryError {
+  // The change itself would panic, and a save can give any sequence number.
+  if entry is :add(_, _) | :reassign(_, _) and @version.sequence == u64.max_value() {
+    fail :out_of_sequence_numbers
+  }
+
+  match entry {
+    :add(meter, collector) => @add(meter, collector) catch e { fail :refused(e) }
+    :reassign(meter, collector) => @reassign(meter, collector) catch e { fail :refused(e) }
+    :remove(meter) => {
+      @remove(meter) catch e { fail :refused(e) }
+      none
+    }
+    :restore(generation) => @hand_over(generation) else fail :generation_too_low
   }
 }
 
