@@ -64,6 +64,16 @@ fn main() -> u8 {
     patches.filter_map(patch => if patch.is_rebuild { none } else { patch.bytes.size }).max() else 0
   })
 
+  var save = List<u8>()
+  timed("Directory.save", directory.size(), "bytes:", () => {
+    save = directory.save()
+    save.size
+  })
+
+  timed("Directory.restore", directory.size(), "meters:", () => {
+    Directory.restore(save, [], 2).directory.size()
+  })
+
   0
 }
 
