@@ -4,11 +4,11 @@
 //   4 bytes       how many meters there are
 //   4 bytes       how many there's room for
 //   8 bytes       the state that the next seeds are drawn from
+//   an image      of both arrays, as in a snapshot
 //   8 bytes each  the meters, in the order of their edges
 //   4 bytes each  the edges' ids, in the order to link them in
-//   the rest      an image of both arrays, as in a snapshot
 //
-// It has no collectors, since the arrays give those.
+// So its first 42 bytes fix its size. It has no collectors, since the arrays give those.
 
 part of wire
 
@@ -34,9 +34,9 @@ pub fn encode_save(save: Save) -> List<u8> {
   bytes.put_le32(u32(save.meters.size))
   bytes.put_le32(save.capacity)
   bytes.put_le64(save.seed_state)
+  put_image(edit bytes, save.image)
   bytes.put_le64s(save.meters, meter => meter)
   bytes.put_le32s(save.link_order, id => id)
-  put_image(edit bytes, save.image)
   seal(bytes)
 }
 
@@ -48,16 +48,16 @@ pub fn decode_save(bytes: [u8]) -> Save? {
   body = try unseal(bytes)
   if bytes[0] != 'D' or body.size < save_header_size { return none }
   count = Int(body.load_le32(0))
-  order_start = save_header_size + 8 * count
-  image_start = order_start + 4 * count
-  if body.size < image_start { return none }
+  order_start = body.size - 4 * count
+  meters_start = order_start - 8 * count
+  if meters_start < save_header_size { return none }
 
-  image = try decode_image(body[image_start..])
+  image = try decode_image(body[save_header_size..meters_start])
   Save {
     header: header_of(bytes),
     capacity: body.load_le32(4),
     seed_state: body.load_le64(8),
-    meters: List.filled_by(count, at => body.load_le64(save_header_size + 8 * at)),
+    meters: List.filled_by(count, at => body.load_le64(meters_start + 8 * at)),
     link_order: List.filled_by(count, at => body.load_le32(order_start + 4 * at)),
     image,
   }

@@ -122,9 +122,9 @@ test "a save, worked by hand" {
   bytes = encode_save(sample_save())
   expect bytes[0] == 'D' and bytes[1..21] == sample_snapshot()[1..21]
   expect codec.hex(bytes[21..37]) == "02000000" + "a1a2a3a4" + "b1b2b3b4b5b6b7b8"
-  expect codec.hex(bytes[37..53]) == "c1c2c3c4c5c6c7c8" + "0700000000000000"
-  expect codec.hex(bytes[53..61]) == "d1d2d3d4" + "00000000"
-  expect bytes[61..84] == sample_snapshot()[21..44]
+  expect bytes[37..60] == sample_snapshot()[21..44]
+  expect codec.hex(bytes[60..76]) == "c1c2c3c4c5c6c7c8" + "0700000000000000"
+  expect codec.hex(bytes[76..84]) == "d1d2d3d4" + "00000000"
   expect bytes[84..] == crc.crc32c(0, bytes[..84]).le_bytes()
   expect decode_save(bytes) == sample_save()
 }
