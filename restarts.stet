@@ -78,6 +78,7 @@ fn load(bytes: [u8]) -> Directory? {
   arrays = Cells.of(save.image)
   var collectors = List.filled(save.meters.size, u32(0))
   arrays.lookup_all(save.meters, edit collectors)
+  prove every at, collector in collectors { collector == arrays.lookup(save.meters[at]) }
   if not peeling.can_peel(layout, save.meters, collectors, arrays.width) { return none }
 
   Directory {
@@ -93,6 +94,8 @@ fn load(bytes: [u8]) -> Directory? {
 
 // Carries an entry out again, and returns its patch unless it's a removal.
 fn Directory.replay(edit self, entry: Entry) -> Patch? fails EntryError {
+  claim never panics
+
   // The change itself would panic, and a save can give any sequence number.
   if entry is :add(_, _) | :reassign(_, _) and @version.sequence == u64.max_value() {
     fail :out_of_sequence_numbers

@@ -78,6 +78,11 @@ pub fn Forest.linked_in(
   var is_linked = List.filled(meters.size, false)
   forest.unlink_all(layout)
   for at, id in order {
+    invariant forest.is_linked() and forest.layout == layout
+    invariant forest.meter_list() == meters and forest.collectors == old collectors
+    invariant is_linked.size == meters.size and marks_each_once(is_linked, order[..at])
+    invariant every other, stamp in forest.stamps.of_edges { (stamp > 0) == is_linked[other] }
+
     if id >= meters.size or is_linked[id] { return none }
     if order.get(at + lookahead) is some(later) { forest.prefetch_lists(later) }
     is_linked[id] = true
@@ -139,8 +144,17 @@ pub fn Forest.link_order(self) -> List<EdgeId> {
   var order = List<EdgeId>(), is_listed = List.filled(@size(), false), waiting = List<EdgeId>()
   order.reserve_exact(@size())
   for start in 0..@size() {
+    invariant is_listed.size == @size() and marks_each_once(is_listed, order)
+    invariant waiting.is_empty() and every earlier in 0..start { is_listed[earlier] }
+
     if not is_listed[start] { waiting.push(u32(start)) }
     while waiting.last() is some(id) {
+      invariant is_listed.size == @size() and marks_each_once(is_listed, order)
+      invariant every earlier in 0..start { is_listed[earlier] }
+      invariant is_listed[start] or waiting.first() == u32(start)
+      invariant @are_waiting(waiting, is_listed)
+      decreases (@size() - order.size, @last_stamp(waiting))
+
       if @edges[id].next.first_where(next => next != no_edge and not is_listed[next])
           is some(older) {
         waiting.push(older)

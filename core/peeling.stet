@@ -10,7 +10,10 @@ part proofs/peeling
 
 import splitmix
 import ./cells { ArraySize, Cell, Cells, Collector, Layout, Meter, Width, fits, xor_fits }
-import ./graph { are_distinct, far_end, is_acyclic, is_peeling_order, joins, touches }
+import ./graph {
+  Cut, are_distinct, crosses, far_end, is_acyclic, is_bridge, is_peeling_order, joins, only_crosses,
+  touches,
+}
 
 // How many items ahead a loop asks for the memory that it's going to need.
 pub const lookahead = 16
@@ -87,6 +90,12 @@ pub fn can_peel(layout: Layout, meters: [Meter], collectors: [Collector], width:
 
   var nodes = List.filled(layout.cell_count(), Node {}), leaves = List<Cell>()
   add_edges(edit nodes, layout, meters, collectors)
+  prove all_fit(nodes, width) by {
+    prove every cell, node in nodes { fits(node.value, width) } by {
+      tally_fits(edges, untouched(meters.size).turns, cell, meters.size, width)
+    }
+  }
+
   peel(edit nodes, edit leaves, proof_only(edges), proof_only(width)) == meters.size
 }
 
@@ -141,14 +150,18 @@ fn peel(
   claim terminates
   claim leaves.size <= nodes.size + 1 and all_fit(nodes, width)
   claim if result == count { is_fully_peeled(edges, nodes, leaves) }
+  claim if are_distinct(edges.meters) and is_acyclic(edges.layout, edges.meters) { result == count }
 
   // Whether a cell is a leaf is too random to branch on, so each one is written, and only a leaf is
   // counted. That takes one spare place.
   leaves.grow_to(nodes.size + 1, 0)
   var found = 0
+  spec var places = untouched(nodes.size).turns
   for cell, node in nodes {
     invariant 0 <= found and found + nodes[..cell].count(is_crowded) <= cell
+    invariant places.size == nodes.size and are_queued(nodes[..cell], leaves, places, 0, found)
 
+    spec places = places.with_item_at(cell, found)
     leaves[found] = u32(cell)
     found += Int(node.degree == 1)
   }
@@ -159,6 +172,7 @@ fn peel(
     invariant found + nodes.count(is_crowded) <= nodes.size
     invariant are_waiting(nodes, leaves, at, found) and all_fit(nodes, width)
     invariant record.order.size == peeled and is_record(edges, record, nodes, leaves)
+    invariant places.size == nodes.size and are_queued(nodes, leaves, places, at, found)
     decreases nodes.size - at
 
     spec nodes_before = nodes
@@ -183,6 +197,7 @@ fn peel(
     parent.degree -= 1
     parent.neighbor ^= cell
     parent.value ^= leaf.value
+    spec places = places.with_item_at(leaf.neighbor, found)
     leaves[found] = leaf.neighbor
     found += Int(parent.degree == 1)
     proof xor_fits(nodes_before[leaf.neighbor].value, leaf.value, width)
@@ -191,6 +206,7 @@ fn peel(
   }
 
   proof if peeled == count { full_record_is_fully_peeled(edges, record, nodes, leaves) }
+  proof no_leaf_means_no_edge(edges, record, nodes, leaves)
   leaves.truncate(peeled)
   peeled
 }

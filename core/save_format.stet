@@ -35,8 +35,16 @@ pub fn encode_save(save: Save) -> List<u8> {
   bytes.put_le32(save.capacity)
   bytes.put_le64(save.seed_state)
   put_image(edit bytes, save.image)
+  spec meters_start = bytes.size
   bytes.put_le64s(save.meters, meter => meter)
+  spec order_start = bytes.size
   bytes.put_le32s(save.link_order, id => id)
+  prove has_header(bytes, 'D', save.header)
+  prove bytes.load_le32(21) == save.meters.size and bytes.load_le32(25) == save.capacity
+  prove bytes.load_le64(29) == save.seed_state
+  prove decode_image(bytes[37..meters_start]) == save.image
+  prove every at, meter in save.meters { bytes.load_le64(meters_start + 8 * at) == meter }
+  prove every at, id in save.link_order { bytes.load_le32(order_start + 4 * at) == id }
   seal(bytes)
 }
 

@@ -110,3 +110,31 @@ spec fn Forest.has_meters_of(self, other: Forest) -> Bool {
     and @meter_list() == other.meter_list()
     and @collectors == other.collectors
 }
+
+// The marked edges are just those in the list, which has none of them twice.
+spec fn marks_each_once(marks: [Bool], ids: [EdgeId]) -> Bool {
+  marks.count(is_marked => is_marked) == ids.size
+    and (every id in ids { id < marks.size and marks[id] })
+    and (every id, is_marked in marks {
+      not is_marked or any other in ids { other == id }
+    })
+    and every j in 0..ids.size {
+      every i in 0..j { ids[i] != ids[j] }
+    }
+}
+
+// Each edge that link_order has yet to list waits for an older one, so none waits for itself.
+spec fn Forest.are_waiting(self, waiting: [EdgeId], is_listed: [Bool]) -> Bool {
+  stamps = @stamps.of_edges
+  (every id in waiting {
+    id < stamps.size and id < is_listed.size and not is_listed[id]
+  })
+    and every j in 0..waiting.size {
+      every i in 0..j { stamps[waiting[j]] < stamps[waiting[i]] }
+    }
+}
+
+spec fn Forest.last_stamp(self, waiting: [EdgeId]) -> Int {
+  id = waiting.last() else return 0
+  @stamps.of_edges.get(id) else 0
+}

@@ -301,3 +301,110 @@ proof fn full_record_is_fully_peeled(edges: Edges, record: Record, nodes: [Node]
   graph.peeled_graph_is_acyclic(edges.layout, in_order, leaves[..count])
   graph.subgraph_is_acyclic(edges.layout, in_order, edges.meters)
 }
+
+// Every leaf is in the queue, and `places` says where.
+spec fn are_queued(nodes: [Node], leaves: [Cell], places: [Int], from: Int, to: Int) -> Bool {
+  0 <= from and to <= leaves.size and nodes.size <= places.size and every cell, node in nodes {
+    node.degree != 1 or (from <= places[cell] < to and leaves[places[cell]] == cell)
+  }
+}
+
+// Peeling stops when there's no leaf, and without a cycle that's only when every edge is off.
+proof fn no_leaf_means_no_edge(edges: Edges, record: Record, nodes: [Node], leaves: [Cell]) {
+  require is_record(edges, record, nodes, leaves), every node in nodes { node.degree != 1 }
+  claim if are_distinct(edges.meters) and is_acyclic(edges.layout, edges.meters) {
+    record.order.size == edges.meters.size
+  }
+
+  if are_distinct(edges.meters) and is_acyclic(edges.layout, edges.meters) {
+    if record.turns.find_where(turn => turn < 0) is some(id) {
+      prove is_bridge(edges.layout, edges.meters, edges.meters[id])
+      prove every cut: Cut {
+        if only_crosses(edges.layout, edges.meters, edges.meters[id], cut) { false }
+      } by {
+        cut_has_leaf(edges, record.turns, id, cut)
+      }
+    }
+  }
+}
+
+// Of the edges that remain, only this one crosses the cut.
+spec fn leads_into(edges: Edges, turns: [Int], id: Int, cut: Cut) -> Bool {
+  turns.size == edges.meters.size
+    and 0 <= id < turns.size
+    and turns[id] < 0
+    and every other, meter in edges.meters {
+      turns[other] >= 0 or crosses(edges.layout, meter, cut) == (other == id)
+    }
+}
+
+// If the edge's end isn't a leaf, another edge leads on from there into a smaller cut.
+proof fn cut_has_leaf(edges: Edges, turns: [Int], id: Int, cut: Cut) {
+  spec layout = edges.layout
+  spec count = edges.meters.size
+
+  require are_distinct(edges.meters), is_acyclic(layout, edges.meters)
+  require edges.collectors.size == count, leads_into(edges, turns, id, cut)
+  decreases cut.cells.size
+
+  claim any cell in 0..layout.cell_count() { tally(edges, turns, cell, count).degree == 1 }
+
+  first = layout.end(edges.meters[id], 0)
+  end = if cut.cells.has(first) { first } else { layout.end(edges.meters[id], 1) }
+  if tally(edges, turns, end, count).degree != 1 {
+    next = other_edge(edges, turns, end, count, id)
+    other_edge_remains(edges, turns, end, count, id)
+    prove is_bridge(layout, edges.meters, edges.meters[next])
+    prove every beyond: Cut {
+      if only_crosses(layout, edges.meters, edges.meters[next], beyond) {
+        any cell in 0..layout.cell_count() { tally(edges, turns, cell, count).degree == 1 }
+      }
+    } by {
+      cut_has_leaf(edges, turns, next, narrowed(cut, beyond, end))
+    }
+  }
+}
+
+// The cut's cells that the second cut parts from this one.
+spec fn narrowed(cut: Cut, second: Cut, cell: Cell) -> Cut {
+  opaque
+
+  claim every other: Cell {
+    result.cells.has(other)
+      == (cut.cells.has(other) and second.cells.has(other) != second.cells.has(cell))
+  }
+
+  claim if cut.cells.has(cell) { result.cells.size < cut.cells.size }
+
+  Cut { cells: cut.cells.filter(other => second.cells.has(other) != second.cells.has(cell)) }
+}
+
+// The last of a cell's remaining edges apart from this one, or -1.
+spec fn other_edge(edges: Edges, turns: [Int], cell: Int, count: Int, id: Int) -> Int {
+  require 0 <= id < turns.size
+
+  last_edge(edges, turns.with_item_at(id, 0), cell, count)
+}
+
+proof fn other_edge_remains(edges: Edges, turns: [Int], cell: Int, count: Int, id: Int) {
+  spec other = other_edge(edges, turns, cell, count, id)
+
+  require id < count,
+    remains_at(edges, turns, id, cell),
+    tally(edges, turns, cell, count).degree != 1
+
+  claim other != id and remains_at(edges, turns, other, cell)
+
+  tally_without(edges, turns, id, 0, cell, count)
+  last_edge_remains(edges, turns.with_item_at(id, 0), cell, count)
+}
+
+proof fn last_edge_remains(edges: Edges, turns: [Int], cell: Int, count: Int) {
+  require tally(edges, turns, cell, count).degree > 0
+  decreases count
+  claim remains_at(edges, turns, last_edge(edges, turns, cell, count), cell)
+
+  if not remains_at(edges, turns, count - 1, cell) {
+    last_edge_remains(edges, turns, cell, count - 1)
+  }
+}
