@@ -11,7 +11,7 @@ must only panic explicitly
 part restarts
 
 import ./core/cells { ArraySize, Cell, Cells, Contents, fits }
-import ./core/forest { Forest, Walks }
+import ./core/forest { Forest, Walks, has_each_edge_once }
 import ./core/graph { Cut, are_distinct, is_acyclic, is_group_beside }
 import ./core/peeling
 import ./core/protocol { State, changed_by, flipped, state_in }
@@ -81,6 +81,9 @@ pub type Directory {
   claim @forest.size() <= @capacity
   // There are 2.33 cells for each meter that there's room for.
   claim 7 * @capacity <= 3 * @cells.layout.cell_count() <= 7 * @capacity + 6
+  claim @cells.layout.array_size == array_size_for(@capacity)
+  // A restore tests these too, so they have to hold for it to accept every save.
+  claim @cells.is_clean() and peeling.are_last_seeds(@cells.layout, @seed_state)
   claim every collector in @forest.collectors { fits(collector, @cells.width) }
   // The arrays give every registered meter its collector.
   claim every id, meter in @forest.meter_list() {
@@ -282,6 +285,7 @@ fn flip_group(
   }
 
   claim differ_only_in(before, arrays.contents(), group)
+  claim if (old arrays).is_clean() { arrays.is_clean() }
   claim wire.decode(result) is some(message)
     and message.header == header
     and changed_by(before, message.body) == arrays.contents()
@@ -291,6 +295,7 @@ fn flip_group(
   changed = if difference == 0 { group[..0] } else { group }
   for at, cell in changed {
     invariant arrays.contents() == flipped(before, changed[..at], difference)
+    invariant if (old arrays).is_clean() { arrays.is_clean() }
 
     arrays.flip(cell, difference)
   }
@@ -326,6 +331,7 @@ fn rebuild(edit edges: Forest, capacity: Capacity, width: Width, edit seed_state
   claim is_acyclic(edges.layout, edges.meter_list())
   claim edges.meter_list() == (old edges).meter_list() and edges.collectors == old edges.collectors
   claim result.layout.array_size == array_size_for(capacity) and result.width == width
+  claim peeling.are_last_seeds(result.layout, seed_state) and result.is_clean()
   claim every id, meter in edges.meter_list() {
     result.contents().lookup(meter) == edges.collectors[id]
   }

@@ -1,7 +1,9 @@
 // Laws about a directory and a relay together. Each is a function that makes the real calls. This
 // file is only here for its proofs, and the package's users can't import it.
 
-import ./othello { Collector, Directory, Meter, Patch, Refusal, Relay }
+import ./othello {
+  Collector, Directory, Entry, Meter, Patch, Refusal, Relay, RestoreError, Restored,
+}
 import ./core/wire
 
 // The directory's claims say that it takes up to max_meters, so they'd still hold if that shrank.
@@ -109,21 +111,44 @@ pub type Call = start | apply | catch_up
 // A relay refuses any message that has lost its end or gained bytes, whichever call it's given to.
 // The claims of `snapshot`, `add` and `reassign` say that all of a directory's messages decode.
 pub fn receive_resized(edit relay: Relay, call: Call, sent: [u8], received: [u8]) fails Refusal {
-  claim if wire.decode(sent) is not none and is_resized(received, sent) {
+  claim if wire.decode(sent) is not none and is_resized(received, sent, 26) {
     fails :damaged and identical(relay, old relay)
   }
 
+  receive(edit relay, call, received)
+}
+
+fn receive(edit relay: Relay, call: Call, bytes: [u8]) fails Refusal {
   match call {
-    :start => relay = Relay.new(received)
-    :apply => relay.apply(received)
-    :catch_up => relay.catch_up(received)
+    :start => relay = Relay.new(bytes)
+    :apply => relay.apply(bytes)
+    :catch_up => relay.catch_up(bytes)
   }
 }
 
-// The size is different, and the first 26 bytes are the same as far as they go. The last four can
-// be anything, such as a right checksum. Bytes that are put in earlier than that can spell a new
-// size, even in a snapshot, so only the checksum can show those.
-spec fn is_resized(received: [u8], sent: [u8]) -> Bool {
+// The size is different, and the first `kept` bytes are the same as far as they go. The last four
+// can be anything, such as a right checksum. Bytes that are put in earlier than that can spell a
+// new size, even in a snapshot, so only the checksum can show those.
+spec fn is_resized(received: [u8], sent: [u8], kept: Int) -> Bool {
   received.size != sent.size
-    and every at in 0..min(received.size - 4, 26) { received.get(at) == sent.get(at) }
+    and every at in 0..min(received.size - 4, kept) { received.get(at) == sent.get(at) }
+}
+
+// A relay refuses a save as damaged, whichever call it's given to.
+pub fn receive_save(edit relay: Relay, call: Call, directory: Directory) fails Refusal {
+  claim fails :damaged and identical(relay, old relay)
+
+  receive(edit relay, call, directory.save())
+}
+
+// A restore refuses any save that has lost its end or gained bytes, whatever its checksum.
+pub fn restore_resized(
+  directory: Directory,
+  received: [u8],
+  log: [Entry],
+  generation: u64,
+) -> Restored fails RestoreError {
+  claim if is_resized(received, directory.save(), 42) { fails :damaged }
+
+  Directory.restore(received, log, generation)
 }

@@ -39,6 +39,9 @@ pub data Restored { directory: Directory, patches: List<Patch> }
 pub fn Directory.save(self) -> List<u8> {
   claim never panics
   claim terminates
+  claim is_valid_save(result) and state_in_save(result) == @state()
+  claim result.size <= 24 * @size() + @snapshot().size + 100
+  claim wire.decode(result) is none
 
   wire.encode_save(Save {
     header: Header { version: @version, history: @history },
@@ -54,6 +57,7 @@ pub fn Directory.save(self) -> List<u8> {
 // generation. Add that generation to the log before you send any of the patches.
 pub fn Directory.restore(save: [u8], log: [Entry], generation: u64) -> Restored fails RestoreError {
   claim never panics
+  claim (fails :damaged) == not is_valid_save(save)
 
   var directory = load(save) else fail :damaged
   var patches = List<Patch>()
@@ -66,8 +70,31 @@ pub fn Directory.restore(save: [u8], log: [Entry], generation: u64) -> Restored 
   Restored { directory, patches }
 }
 
+// The bytes are one whole save, whose contents a directory could have.
+internal spec fn is_valid_save(bytes: [u8]) -> Bool {
+  save = wire.decode_save(bytes) else return false
+  layout = save.image.layout
+  save.meters.size <= save.capacity <= max_meters
+    and layout.array_size == Int(save.capacity) + save.capacity / 6 + 1
+    and peeling.are_last_seeds(layout, save.seed_state)
+    and save.image.is_clean()
+    and are_distinct(save.meters)
+    and is_acyclic(layout, save.meters)
+    and has_each_edge_once(save.link_order, save.meters.size)
+}
+
+// What a relay knew when the save was made, if it had had every patch.
+internal spec fn state_in_save(bytes: [u8]) -> State? {
+  save = try wire.decode_save(bytes)
+  State { header: save.header, contents: save.image.contents() }
+}
+
 // Returns the directory as it was when it was saved, or none if no directory gives such a save.
 fn load(bytes: [u8]) -> Directory? {
+  claim terminates
+  claim (result is not none) == is_valid_save(bytes)
+  claim if result is some(directory) { directory.state() == state_in_save(bytes) }
+
   save = try wire.decode_save(bytes)
   capacity = try Capacity.of(save.capacity)
   layout = save.image.layout

@@ -128,6 +128,7 @@ pub inline fn Cells.filled_by(layout: Layout, width: Width, value_at: fn(Int) ->
   spec all_fit = every cell in 0..layout.cell_count() { fits(value_at(cell), width) }
 
   claim result.layout == layout and result.width == width
+  claim if all_fit { result.is_clean() }
   claim if all_fit {
     every cell in 0..layout.cell_count() { result.contents().value(cell) == value_at(cell) }
   }
@@ -137,6 +138,7 @@ pub inline fn Cells.filled_by(layout: Layout, width: Width, value_at: fn(Int) ->
   bytes.reserve_exact(size)
   for cell in 0..layout.cell_count() {
     invariant 0 <= pending_bits < 32 and 8 * bytes.size + pending_bits == cell * width
+    invariant if all_fit { pending >> pending_bits == 0 }
     invariant if all_fit {
       every done in 0..cell { is_written(bytes, pending, width, done, value_at(done)) }
     }
@@ -176,6 +178,14 @@ pub inline fn Cells.filled_by(layout: Layout, width: Width, value_at: fn(Int) ->
     }
   }
 
+  prove if all_fit { are_zeros_after_cells(bytes, layout, width) } by {
+    prove every bit in layout.cell_count() * width..8 * packed_size(layout, width) {
+      not is_set(bytes, bit)
+    } by {
+      flush_keeps_bit(unflushed, pending, flushed, bit)
+    }
+  }
+
   Cells { layout, width, bytes }
 }
 
@@ -184,13 +194,29 @@ pub data Image { layout: Layout, width: Width, packed: [u8] }
   where packed.size == packed_size(layout, width)
 
 // The bits that fill out the last byte are all zeros.
+pub spec fn Cells.is_clean(self) -> Bool { are_zeros_after_cells(@bytes, @layout, @width) }
+
+pub spec fn Image.is_clean(self) -> Bool { are_zeros_after_cells(@packed, @layout, @width) }
+
+spec fn are_zeros_after_cells(bytes: [u8], layout: Layout, width: Width) -> Bool {
+  opaque
+
+  every bit in layout.cell_count() * width..8 * packed_size(layout, width) {
+    not is_set(bytes, bit)
+  }
+}
+
 pub fn Image.ends_in_zeros(self) -> Bool {
+  claim result == @is_clean()
+
   used = @layout.cell_count() * @width - 8 * (@packed.size - 1)
+  proof high_bits_are_zeros(@packed, used)
   Int(@packed[@packed.size - 1]) >> used == 0
 }
 
 pub fn Cells.of(image: Image) -> Cells {
   claim result.contents() == image.contents()
+  claim if image.is_clean() { result.is_clean() }
 
   var bytes = List<u8>()
   bytes.reserve_exact(image.packed.size + padding)
@@ -210,6 +236,7 @@ pub fn Cells.load(edit self, image: Image) {
 
 pub fn Cells.image(self) -> Image {
   claim result.contents() == @contents()
+  claim if @is_clean() { result.is_clean() }
 
   Image { layout: @layout, width: @width, packed: @bytes[..@bytes.size - padding] }
 }
@@ -262,10 +289,12 @@ pub inline fn Cells.get(self, cell: Cell) -> u32 {
 pub fn Cells.flip(edit self, cell: Cell, difference: u32) {
   require cell < @layout.cell_count(), fits(difference, @width)
   claim @contents() == (old self).contents().with_flip(cell, difference)
+  claim if (old self).is_clean() { @is_clean() }
 
   bit = Int(cell) * @width
   @bytes.store_le64(bit / 8, @bytes.load_le64(bit / 8) ^ (u64(difference) << (bit % 8)))
   proof store_flips_bits(old @bytes, @bytes, bit, difference)
+  prove bit + @width <= @layout.cell_count() * @width
   prove every other in 0..@layout.cell_count() {
     unpacked(@bytes, @width, other)
       == unpacked(old @bytes, @width, other) ^ (if other == cell { difference } else { 0 })

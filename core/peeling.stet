@@ -48,7 +48,9 @@ pub fn solve(
     every at, meter in meters { result.contents().lookup(meter) == collectors[at] }
   }
 
-  claim if succeeds { are_last_seeds(result.layout, seed_state) }
+  claim if succeeds {
+    are_last_seeds(result.layout, seed_state) and result.is_clean()
+  }
 
   var nodes = List.filled(2 * array_size, Node {}), leaves = List<Cell>()
   loop {

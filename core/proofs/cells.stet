@@ -158,3 +158,14 @@ proof fn written_cell_reads_back(
   cell_has_bits(padded, width, cell)
   unfold is_written(bytes, pending, width, cell, value)
 }
+
+proof fn high_bits_are_zeros(bytes: [u8], used: Int) {
+  require bytes.size > 0, 0 <= used <= 8
+  claim (Int(bytes[bytes.size - 1]) >> used == 0)
+    == every bit in 8 * (bytes.size - 1) + used..8 * bytes.size { not is_set(bytes, bit) }
+
+  last = bytes[bytes.size - 1]
+  start = 8 * (bytes.size - 1)
+  prove every k in 0..8 { is_set(bytes, start + k) == (Int(last >> k) % 2 == 1) }
+  prove (Int(last) >> used == 0) == every k in 0..8 { k < used or Int(last >> k) % 2 == 0 } by bits
+}
