@@ -8,10 +8,10 @@ pub module
 
 must only panic explicitly
 
-part restarts
+part restarts, ledger
 
 import ./core/cells { ArraySize, Cell, Cells, Contents, fits }
-import ./core/forest { Forest, Walks, has_each_edge_once }
+import ./core/forest { Forest, Walks, has_each_edge_once, swap_removed }
 import ./core/graph { Cut, are_distinct, is_acyclic, is_group_beside }
 import ./core/peeling
 import ./core/protocol { State, changed_by, flipped, state_in }
@@ -197,6 +197,10 @@ pub fn Directory.add(edit self, meter: Meter, collector: Collector) -> Patch fai
     result.version == @version and @version.sequence == old @version.sequence + 1
   }
 
+  claim if succeeds {
+    (old self).ledger().after(:add(meter, collector)) == @ledger()
+  }
+
   check_collector(collector, @cells.width)
   if @forest.find(meter) is not none { fail :already_registered(meter) }
   capacity = capacity_for(@size() + 1, @capacity)
@@ -233,6 +237,10 @@ pub fn Directory.reassign(edit self, meter: Meter, collector: Collector) -> Patc
     result.version == @version and @version.sequence == old @version.sequence + 1
   }
 
+  claim if succeeds {
+    (old self).ledger().after(:reassign(meter, collector)) == @ledger()
+  }
+
   check_collector(collector, @cells.width)
   edge = @forest.find(meter) else fail :not_registered(meter)
   header = @next_header()
@@ -251,6 +259,7 @@ pub fn Directory.remove(edit self, meter: Meter) fails Error {
   claim every other: Meter { other == meter or @lookup(other) == (old self).lookup(other) }
   claim if fails { identical(self, old self) }
   claim identical(@cells, old @cells) and @state() == (old self).state()
+  claim if succeeds { (old self).ledger().after(:remove(meter)) == @ledger() }
 
   @forest.remove(@forest.find(meter) else fail :not_registered(meter))
   proof graph.subgraph_is_acyclic(@forest.layout, (old @forest).meter_list(), @forest.meter_list())

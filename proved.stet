@@ -2,8 +2,9 @@
 // file is only here for its proofs, and the package's users can't import it.
 
 import ./othello {
-  Collector, Directory, Entry, Meter, Patch, Refusal, Relay, RestoreError, Restored,
+  Collector, Directory, Entry, Meter, Patch, Refusal, Relay, RestoreError, Restored, Version,
 }
+import ./core/protocol { State }
 import ./core/wire
 
 // The directory's claims say that it takes up to max_meters, so they'd still hold if that shrank.
@@ -151,4 +152,85 @@ pub fn restore_resized(
   claim if is_resized(received, directory.save(), 42) { fails :damaged }
 
   Directory.restore(received, log, generation)
+}
+
+// Headquarters saves, and then makes changes and restarts, and logs each that's accepted. Returns
+// the directory as it then is, and the log.
+fn live(take start: Directory, save: [u8], events: [Entry]) -> (Directory, List<Entry>) {
+  proved require othello.ledger_in(save, []) == start.ledger()
+  claim othello.ledger_in(save, result.1) == result.0.ledger()
+
+  var directory = start, log = List<Entry>()
+  for event in events {
+    invariant othello.ledger_in(save, log) == directory.ledger()
+
+    match event {
+      :add(meter, collector) => _ = directory.add(meter, collector) catch _ { continue }
+      :reassign(meter, collector) => _ = directory.reassign(meter, collector) catch _ { continue }
+      :remove(meter) => directory.remove(meter) catch _ { continue }
+      :restore(generation) => {
+        restored = Directory.restore(save, log, generation) catch _ { continue }
+        directory = restored.directory
+      }
+    }
+
+    log.push(event)
+  }
+
+  (directory, log)
+}
+
+// A restore with the whole log is only refused for a low generation, and loses nothing. Returns the
+// directory from before the crash, and the restored one if there is one.
+pub fn crash_and_restore(
+  take start: Directory,
+  events: [Entry],
+  generation: u64,
+) -> (Directory, Directory?) {
+  claim (result.1 is not none) == (generation > result.0.version.generation)
+  claim if result.1 is some(restored) {
+    restored.version == Version { generation, sequence: 0 }
+      and restored.size() == result.0.size()
+      and restored.capacity == result.0.capacity
+      and restored.ledger().width == result.0.ledger().width
+      and every meter: Meter { restored.lookup(meter) == result.0.lookup(meter) }
+  }
+
+  save = start.save()
+  (crashed, log) = live(start, save, events)
+  restored = Directory.restore(save, log, generation) catch _ { return (crashed, none) }
+  (crashed, restored.directory)
+}
+
+// A relay from the time of a save accepts all of the patches that a restore returns, whatever is in
+// the log, and then agrees with the restored directory.
+pub fn follow_restore(start: Directory, log: [Entry], generation: u64) -> (Relay, Directory)?
+    fails Refusal {
+  claim succeeds and if result is some((relay, directory)) { agrees(relay, directory) }
+
+  var relay = Relay.new(start.snapshot())
+  restored = Directory.restore(start.save(), log, generation) catch _ { return none }
+  for at, patch in restored.patches {
+    invariant othello.state_after(start.state(), restored.patches[..at]) == relay.state()
+
+    proof accepts_beginning(start.state(), restored.patches, at + 1)
+    relay.apply(patch.bytes)
+  }
+
+  (relay, restored.directory)
+}
+
+proof fn accepts_beginning(start: State, patches: [Patch], count: Int) {
+  require 0 <= count <= patches.size, othello.state_after(start, patches) is not none
+  decreases patches.size
+  claim othello.state_after(start, patches[..count]) is not none
+
+  if count < patches.size { accepts_beginning(start, patches[..patches.size - 1], count) }
+}
+
+// A relay that starts from another's snapshot is in the same state, so it follows the same patches.
+pub fn restart_relay(relay: Relay) -> Relay fails Refusal {
+  claim succeeds and result.state() == relay.state()
+
+  Relay.new(relay.snapshot())
 }

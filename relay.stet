@@ -107,6 +107,13 @@ pub fn Relay.apply(edit self, patch: [u8]) fails Refusal {
       and offered.sequence <= old @version.sequence)
   claim (fails :old_generation)
     == (version_of_patch(patch) is some(offered) and offered.generation < old @version.generation)
+  claim if wire.decode(patch) is some(message) and message.body is :handover(start) {
+    if message.header.version.generation > old @version.generation {
+      (fails :gap) == (old @version < start)
+        and succeeds == (old @version == start and old @history == message.header.history)
+        and (succeeds or fails :gap or fails :diverged)
+    }
+  }
 
   message = wire.decode(patch) else fail :damaged
   match message.body {

@@ -40,6 +40,7 @@ pub fn Directory.save(self) -> List<u8> {
   claim never panics
   claim terminates
   claim is_valid_save(result) and state_in_save(result) == @state()
+  claim ledger_in(result, []) == @ledger()
   claim result.size <= 24 * @size() + @snapshot().size + 100
   claim wire.decode(result) is none
 
@@ -58,10 +59,43 @@ pub fn Directory.save(self) -> List<u8> {
 pub fn Directory.restore(save: [u8], log: [Entry], generation: u64) -> Restored fails RestoreError {
   claim never panics
   claim (fails :damaged) == not is_valid_save(save)
+  claim if fails :bad_entry(index, _) {
+    index < log.size
+      and ledger_in(save, log[..index]) is some(before)
+      and before.after(log[index]) is none
+  }
 
+  claim (fails :generation_too_low)
+    == (ledger_in(save, log) is some(before) and generation <= before.version.generation)
+  claim succeeds
+    == (ledger_in(save, log) is some(before) and generation > before.version.generation)
+  claim if succeeds {
+    ledger_in(save, log) is some(before)
+      and result.directory.ledger()
+        == Ledger { ..before, version: Version { generation, sequence: 0 } }
+  }
+
+  claim if succeeds {
+    state_after(state_in_save(save), result.patches) == result.directory.state()
+  }
+
+  claim if succeeds {
+    result.patches.size == log.count(entry => entry is not :remove(_)) + 1
+  }
+
+  claim if succeeds {
+    result.patches.last() is some(last) and last.bytes.first() == 'H' and last.bytes.size <= 64
+  }
+
+  proof refusal_is_final(save, log, 0)
   var directory = load(save) else fail :damaged
   var patches = List<Patch>()
   for index, entry in log {
+    invariant ledger_in(save, log[..index]) == directory.ledger()
+    invariant state_after(state_in_save(save), patches) == directory.state()
+    invariant patches.size == log[..index].count(earlier => earlier is not :remove(_))
+
+    proof refusal_is_final(save, log, index + 1)
     patch = directory.replay(entry) catch reason { fail :bad_entry(index, reason) }
     if take patch is some(made) { patches.push(made) }
   }
@@ -93,7 +127,9 @@ internal spec fn state_in_save(bytes: [u8]) -> State? {
 fn load(bytes: [u8]) -> Directory? {
   claim terminates
   claim (result is not none) == is_valid_save(bytes)
-  claim if result is some(directory) { directory.state() == state_in_save(bytes) }
+  claim if result is some(directory) {
+    directory.state() == state_in_save(bytes) and directory.ledger() == saved_ledger(bytes)
+  }
 
   save = try wire.decode_save(bytes)
   capacity = try Capacity.of(save.capacity)
@@ -122,6 +158,17 @@ fn load(bytes: [u8]) -> Directory? {
 // Carries an entry out again, and returns its patch unless it's a removal.
 fn Directory.replay(edit self, entry: Entry) -> Patch? fails EntryError {
   claim never panics
+  claim succeeds == ((old self).ledger().after(entry) is not none)
+  claim if succeeds { (old self).ledger().after(entry) == @ledger() }
+  claim if succeeds { (result is none) == (entry is :remove(_)) }
+  claim if succeeds {
+    @state()
+      == if result is some(patch) {
+        (old self).state().after(patch.bytes)
+      } else {
+        (old self).state()
+      }
+  }
 
   // The change itself would panic, and a save can give any sequence number.
   if entry is :add(_, _) | :reassign(_, _) and @version.sequence == u64.max_value() {
@@ -141,6 +188,15 @@ fn Directory.replay(edit self, entry: Entry) -> Patch? fails EntryError {
 
 // Begins a generation, or returns none if that isn't higher than the directory's.
 fn Directory.hand_over(edit self, generation: u64) -> Patch? {
+  claim (result is not none) == (generation > old @version.generation)
+  claim if result is some(patch) {
+    (old self).state().after(patch.bytes) == @state()
+      and @ledger()
+        == Ledger { ..(old self).ledger(), version: Version { generation, sequence: 0 } }
+      and patch.bytes.first() == 'H'
+      and patch.bytes.size <= 64
+  }
+
   if generation <= @version.generation { return none }
 
   bytes = wire.encode_handover(generation, Header { version: @version, history: @history })

@@ -136,8 +136,8 @@ pub fn encode_handover(generation: u64, start: Header) -> List<u8> {
   claim decode(result) == Message { header, body: :handover(start.version) }
   claim result.size <= 64
 
-  // Older relays know only these kinds, and refuse any other.
-  claim result.first() is some(kind) and kind is not 'S' | 'R' | 'G' | 'P'
+  // Older relays know only 'S', 'R', and 'P' or 'G', and refuse any other kind.
+  claim result.first() == 'H'
 
   version = Version { generation, sequence: 0 }
   var bytes = begin('H', Header { version, history: start.history }, handover_size)
