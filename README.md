@@ -61,23 +61,179 @@ fn main() {
 | `remove(meter)` | Retires a meter. Relays need no patch for that. |
 | `lookup(meter)` | Returns the collector, or none if the meter isn't registered. |
 | `snapshot()` | Returns both arrays as one message. |
+| `save()` | Returns all of the directory as bytes: 12 for each meter, a snapshot's size and 16 more. **A save holds meter numbers.** |
+| `Directory.restore(save, log, generation)` | Returns the directory that a save and a log lead to, and the patches that take relays there. See "Restarts". |
 | `Relay.new(snapshot)` | Starts a relay. |
 | `lookup(meter)`, `lookup_all(meters)` | Return collectors. **A meter that isn't registered gets an arbitrary number,** which may not be one of your collectors. |
 | `apply(patch)` | Applies the next patch whole, or refuses it as `:stale`, `:old_generation`, `:gap`, `:diverged`, `:damaged` or `:wrong_kind`. |
 | `catch_up(snapshot)` | Jumps to a snapshot. One that's older than the relay is refused as `:stale`, or as `:old_generation` if its generation is lower. |
+| `snapshot()` | Returns the same bytes as headquarters' snapshot at the relay's version, to restart from or to pass to a neighbor. |
 
 A relay only notices a lost patch when a later one arrives. To notice sooner, compare `relay.version` with `directory.version` from time to time.
 
-The messages' format is at the top of core/wire.stet. They have a checksum but no signature, so use a link that you trust. A relay needs memory for its arrays and for the message that it's applying, which is twice the arrays during a rebuild.
+The messages' format is at the top of core/wire.stet, and a save's is in core/save_format.stet. They have a checksum but no signature, so use a link that you trust. A relay needs memory for its arrays and for the message that it's applying or making, which is twice the arrays for a rebuild or a snapshot.
 
 A group's patch has the kind `'P'`. Older versions of this package use `'G'`, and each side refuses the other's as `:damaged`. Snapshots and rebuilds are the same in both, so while a relay and headquarters differ, the relay needs a snapshot after each group's patch.
 
 ## Generations
-Each time that headquarters makes its directory, as after a restart, it needs a higher generation. Take that from a counter that you save, and not from the clock, which can be set back.
+Each time that headquarters makes or restores its directory, it needs a higher generation. Take that from a counter that you save, and not from the clock, which can be set back.
 
 `:stale` is only for the relay's own generation, and you can drop such a message. **Don't ignore `:old_generation`.** The message may just be late, or headquarters may have come back with a lower generation, and a relay can't tell which. So compare `relay.version` with `directory.version`. If headquarters is behind, the relay is refusing all of its changes. Then raise your saved counter, make the directory again with a generation above every relay's, and send each relay a snapshot.
 
 **A generation that's used twice can still look like repeats.** Relays refuse the second directory's patches as `:stale` until its sequence passes theirs, and keep their old answers meanwhile.
+
+## Restarts
+With a save and a log, headquarters can restart without sending any snapshot. The *log* is your list of what has happened since the save, in order. It has an `Entry` for each change that was accepted, which is `:add(meter, collector)`, `:reassign(meter, collector)` or `:remove(meter)`, and `:restore(generation)` for each restore.
+
+`Directory.restore` returns a `directory`, at the new generation and sequence 0, and `patches`. Those are the log's patches, byte for byte, since some may never have been sent, and then the *handover*. That has 41 bytes, changes no cell, and takes a relay to the new generation. A restore fails with the first of these that fits:
+
+| Failure | Why |
+|-|-|
+| `:damaged` | The save is cut, lengthened or damaged, or has contents that no directory could have. |
+| `:bad_entry(index, reason)` | `log[index]` can't be carried out. The reason is `:refused(error)`, `:generation_too_low` or `:out_of_sequence_numbers`. |
+| `:generation_too_low` | The new generation isn't higher than the save's and all of the log's. |
+
+A relay is given the handover by `apply`. It refuses it as `:gap` if it has missed an earlier patch, and as `:diverged` if the log has lost a change that the relay saw, and then it needs a snapshot. A relay with an older version of this package refuses every handover as `:damaged`, and needs a snapshot too.
+
+**A save holds every meter's number, and a log holds some.** Guard them as you do your customer records, and never send them to a relay.
+
+This routine is safe wherever a crash falls:
+1. **Change, log, and only then send.** Have the entry on the disk before you send its patch or tell anyone that the change was made. Log removals too, though they have no patch, and don't log a change that was refused. If logging fails, stop and restore.
+2. **After a restore, log its generation, and then send all of its patches in order.** A relay calls those that it has had `:stale` or `:old_generation`.
+3. **Replace the save and empty the log in one step.** A log is only right for its own save, and `restore` can't always tell if it's given another's.
+4. **Save only once the patches so far have been delivered,** or are stored elsewhere. A new save can't give them again, so a relay that still lacks one needs a snapshot.
+
+A relay can store its own snapshot from time to time. After a power cut, it starts from that, and needs only the patches since.
+
+```stet
+import crc
+import io
+import utility/othello { Directory, Entry, Patch, Relay, Settings }
+
+// The journal has a save's size, that save, and then a record for each entry of its log.
+const journal: Path = "journal.bin"
+const record_size = 17
+
+type Problem = unreadable_counter | damaged_journal
+
+// `end` is where the journal's last whole record ends.
+type Headquarters { directory: Directory, log_size: Size = 0, end: Size = 0 }
+
+// Returns headquarters, and the patches that have to be sent before any others.
+fn start() -> (Headquarters, List<Patch>) {
+  generation = next_generation()
+  bytes = io.read(journal) catch io.Error { reason: :missing, .. } {
+    settings = Settings { collector_bits: 10, generation }
+    var first = Headquarters { directory: Directory.new(settings, [(4_000_000_001, 7)]) }
+    first.save()
+    return (first, [])
+  }
+
+  save_size = bytes.le64(0) else fail Problem.damaged_journal
+  if save_size > bytes.size - 8 { fail Problem.damaged_journal }
+  save = bytes[8..8 + Int(save_size)]
+  var log = List<Entry>(), end = 8 + save.size
+  while bytes.slice(end, end + record_size) is some(record) and entry_in(record) is some(entry) {
+    log.push(entry)
+    end += record_size
+  }
+
+  // A crash can only tear the last record, whose patch was never sent.
+  if bytes.size - end > record_size { fail Problem.damaged_journal }
+
+  restored = Directory.restore(save, log, generation)
+  var center = Headquarters { directory: restored.directory, log_size: log.size, end }
+  center.log(:restore(generation))
+  (center, restored.patches)
+}
+
+// Replaces the save and empties the log, in one step.
+fn Headquarters.save(edit self) {
+  save = @directory.save()
+  io.save_private(journal, concat([u64(save.size).le_bytes(), save]))
+  (@log_size, @end) = (0, 8 + save.size)
+}
+
+// The entry is on the disk when this returns. If it fails, stop, and start again.
+fn Headquarters.log(edit self, entry: Entry) {
+  var file = io.open_appender(journal)
+  file.cut_to(@end)
+  file.add(record_of(entry))
+  file.sync()
+  (@log_size, @end) = (@log_size + 1, file.size)
+}
+
+fn record_of(entry: Entry) -> List<u8> {
+  (kind, number, collector): (u8, u64, u32) = match entry {
+    :add(meter, collector) => ('A', meter, collector)
+    :reassign(meter, collector) => ('M', meter, collector)
+    :remove(meter) => ('X', meter, 0)
+    :restore(generation) => ('G', generation, 0)
+  }
+
+  fields = concat([[kind], number.le_bytes(), collector.le_bytes()])
+  concat([fields, crc.crc32c(0, fields).le_bytes()])
+}
+
+fn entry_in(record: [u8]) -> Entry? {
+  if record.le32(13) != crc.crc32c(0, record[..13]) { return none }
+  match record[0] {
+    'A' => :add(record.load_le64(1), record.load_le32(9))
+    'M' => :reassign(record.load_le64(1), record.load_le32(9))
+    'X' => :remove(record.load_le64(1))
+    'G' => :restore(record.load_le64(1))
+    else => none
+  }
+}
+
+fn next_generation() -> u64 {
+  var generation = u64(1)
+  io.update("generation.txt", saved => {
+    if saved is some(digits) {
+      last = digits.trim().to_u64() else fail Problem.unreadable_counter
+      generation = last + 1
+    }
+
+    concat(["{generation}\n"])
+  })
+
+  generation
+}
+
+// This stands in for the link, and for a relay that keeps its own snapshot through a power cut.
+fn send(patch: Patch, edit relay: Relay, directory: Directory) {
+  relay.apply(patch.bytes) catch refusal {
+    // After a restore, a relay has had some of the patches before.
+    if refusal is :stale | :old_generation and relay.version <= directory.version { return }
+    Log.line("a relay needs a snapshot: {refusal}")
+    relay.catch_up(directory.snapshot())
+  }
+
+  io.save("relay.bin", relay.snapshot())
+}
+
+fn main() {
+  _lock = io.lock("headquarters.lock", 0s)
+  var (center, unsent) = start()
+  kept = io.read("relay.bin") catch io.Error { reason: :missing, .. } {
+    center.directory.snapshot()
+  }
+
+  var relay = Relay.new(kept)
+  for patch in unsent { send(patch, edit relay, center.directory) }
+
+  // Change, log, and only then send. Each run moves the meter on to the next collector.
+  meter = u64(4_000_000_001)
+  collector = ((center.directory.lookup(meter) else panic("it's never removed")) + 1) % 1024
+  patch = center.directory.reassign(meter, collector)
+  center.log(:reassign(meter, collector))
+  send(patch, edit relay, center.directory)
+
+  // Every patch has been delivered, so it's safe to save. A real log can be far longer.
+  if center.log_size >= 4 { center.save() }
+  Console.print("{relay.lookup(meter)}")  // 8, and then 9, 10 and so on
+}
+```
 
 ## Speed
 bench/main.stet measured these on one core of a server, with 10-bit collectors.
@@ -90,9 +246,11 @@ bench/main.stet measured these on one core of a server, with 10-bit collectors.
 | `Relay.lookup_all`, for each meter | 6 ns | 14 ns |
 | `add` or `reassign`, with no rebuild | 0.6 µs | 0.9 µs |
 | `Relay.apply`, with no rebuild | 50 ns | 85 ns |
+| `save` | 0.01 s | 0.2 s |
+| `Directory.restore`, with an empty log | 0.05 s | 0.8 s |
 
 ## What's proved
-These hold for any meters, collectors, seeds and sizes. proved.stet has the laws about a directory and a relay together, and core/protocol.stet says what each message means.
+These hold for any meters, collectors, seeds and sizes. proved.stet has the laws about a directory and a relay together, core/protocol.stet says what each message means, and ledger.stet what a save and a log mean.
 
 - **After each patch, a relay sends every registered meter to its current collector.** That covers the whole way, from the graph through the bytes of a snapshot or a patch to the relay's packed arrays, and it includes rebuilds. `lookup_all` gives the same answers as `lookup`.
 - A relay accepts the patch that's next. If a directory's patches are lost, repeated or reordered, it refuses all of the others, and keeps the right answers for the version that it has reached. It never accepts a patch with the wrong generation, sequence number, history or checksum.
@@ -104,18 +262,28 @@ These hold for any meters, collectors, seeds and sizes. proved.stet has the laws
 - The graph never has a cycle. An addition rebuilds exactly when it would close one or there's no room. Any other addition, and any reassignment, only changes cells in one connected group beside the meter.
 - Each addition or reassignment raises the sequence number by exactly one. A removal changes neither that number nor any cell.
 - The arrays have 2.33 cells for each meter that there's room for, and at most two more. A directory only grows when it's full, and then has room for at most an eighth more meters than it holds, plus 16.
-- No message or meter number can crash or hang a relay, and a single lookup allocates nothing. No call can crash headquarters, until a directory has made 2^64 - 1 changes. Its `lookup`, `reassign`, `remove` and `snapshot` always end.
+- **A restore with the whole log loses nothing.** It's refused only if the new generation is too low. Otherwise it has the meters, collectors, collector size and room of the directory that crashed, through any earlier restores, and all that's proved of a directory holds for it.
+- A relay from the time of the save accepts each of the patches that a restore returns, and then sends every registered meter to the restored directory's collector. There's one for each entry but a removal, and the handover is last. That they're the bytes which were first sent is only tested.
+- A handover has at most 64 bytes, and changes no cell. A relay in an earlier generation accepts it exactly when it has the version and history that it leaves from. Otherwise it says `:gap` if its version is earlier than that, and `:diverged` if not.
+- A restore says `:damaged` exactly when the bytes aren't one whole save with a right checksum, or have the impossible contents that NOTES.md lists. That includes every save that has lost its end, or gained bytes after its first 42, whatever its checksum. Next it names the first entry that can't be carried out, and the new generation is checked last. No save or log can crash it.
+- Saving changes nothing, and a save takes at most 24 bytes a meter, plus a snapshot's size, plus 100. A relay refuses it as `:damaged`.
+- A relay that starts from another's snapshot has the same version, history and cells.
+- No message or meter number can crash or hang a relay, and a single lookup allocates nothing. No call can crash headquarters, until a directory has made 2^64 - 1 changes. Its `lookup`, `reassign`, `remove`, `snapshot` and `save` always end.
 
 ## Where the proofs stop
-- **`Directory.new` and `add` aren't proved to end,** since they may draw seeds until those give no cycle, and about half do. Someone who can choose meter numbers can spoil each draw in advance, and make one call take minutes. Those calls' searches of the graph and each round of peeling are proved to end. A meter that's listed twice is never accepted, but that the draws stop for it is only tested.
+- **`Directory.new` and `add` aren't proved to end,** and so nor is a restore of a log that has additions, since they may draw seeds until those give no cycle, and about half do. Someone who can choose meter numbers can spoil each draw in advance, and make one call take minutes. Those calls' searches of the graph and each round of peeling are proved to end. A meter that's listed twice is never accepted, but that the draws stop for it is only tested.
 - **Other damage and divergence are detected by 32-bit checksums.** It's proved that a relay compares them, but about one in four billion damaged messages or diverged histories would match, and a forger can always make one match. The relay may then give wrong answers until it catches up. Bytes that are put in among a message's first 26 count as such damage, if they happen to leave it with a size field that's right for its new length.
+- **What the log has lost is detected by that same history.** A relay that accepts a handover from a short or wrong log has the right answers, short of such a match. That's only tested, in tests/crashes.tests.
 - Running out of memory isn't covered, and nor is what a relay answers for a meter that isn't registered, beyond that it fits in `collector_bits`.
 - The proofs rely on the claims of Stet's own libraries.
 
 ## What's only tested
 - Short of such a match, a patch that has a flipped bit is refused, and so is one from a directory that has diverged. tests/link.tests runs relays on a link that loses, repeats, reorders and damages messages.
-- The other refusals give the right reason, such as `:gap` and not `:diverged`.
+- The other refusals give the right reason, such as `:gap` and not `:diverged`, and so does a log's bad entry.
+- A restore returns the very bytes that the log's changes and restores first gave, so a relay can follow from any point since the save. tests/crashes.tests compares them after random changes, saves and crashes, and test/restart.stet does with 5 million meters.
+- A save with a flipped bit is refused, and a relay's snapshot is the same bytes as headquarters'.
+- The routine under "Restarts" loses nothing and needs no snapshot. test/routine.sh runs its example with simulated kills, power cuts and disk failures.
 - The hash functions and the messages' bytes are the ones that relays in the field expect. The proofs show that both sides of this package agree, and examples that were worked by hand fix the format.
 - A change flips the smaller of the two groups, patches average under 44 bytes, and rebuilds are rare and use new seeds. test/millions.stet checks the sizes, and every meter, with 3.6 million of them.
 - A directory starts with the room that `Settings.capacity` asks for, or else with an eighth to spare.
-- A relay holds no more than its arrays and one message, even during a rebuild. test/memory.stet measures that.
+- A relay holds no more than its arrays and one message, even during a rebuild or while it makes a snapshot. test/memory.stet measures that.

@@ -1,6 +1,7 @@
 #!/bin/sh
-# Adds the package to an empty program, and proves and runs README.md's example there. An importer
-# proves some of the package's claims again, without the help of proofs/found/ or proved.stet.
+# Adds the package to an empty program, and proves and runs README.md's first example there. An
+# importer proves some of the package's claims again, without the help of proofs/found/ or
+# proved.stet.
 set -eu
 
 package=$PWD
@@ -10,7 +11,7 @@ trap 'rm -rf "$program"' EXIT
 stet new "$program" tool empty
 cd "$program"
 stet add "$package" utility/othello
-sed -n '/^```stet$/,/^```$/p' "$package/README.md" | grep -v '^```' > src/main.stet
+awk '/^```/ { fences += 1; next } fences == 1' "$package/README.md" > src/main.stet
 rm -f src/main.tests
 stet needs src/main.stet --fix
 stet prove --thorough

@@ -1,0 +1,49 @@
+#!/bin/sh
+# Runs the example under "Restarts" in README.md as a program of its own, first with simulated
+# kills, power cuts and disk failures, and then on the real disk.
+set -eu
+
+package=$PWD
+program=$(mktemp -d)
+trap 'rm -rf "$program"' EXIT
+
+stet new "$program" tool empty
+cd "$program"
+stet add "$package" utility/othello
+awk '/^```/ { fences += 1; next } fences == 3' "$package/README.md" > src/main.stet
+cat > src/main.tests <<'END'
+import server/scenarios { CommandResult, run_command }
+
+// Returns the collector that a run printed.
+fn clean_run() -> Int {
+  run = run_command("")
+  expect run.exit_code == 0 and run.stderr == ""
+  run.stdout.trim().to_int() else panic("it prints a number")
+}
+
+test "wherever a crash falls, no move is lost and the relay needs no snapshot" with scenarios {
+  earlier_runs = each(0..=3)
+  scenarios.run(main, autostart: false, () => {
+    for n in 0..earlier_runs { expect clean_run() == 8 + n }
+    var finished = 0
+    simulate(
+      () => for _ in 0..2 {
+        run = run_command("")
+        expect not run.stderr.contains("needs a snapshot")
+        finished += Int(run.exit_code == 0)
+      }
+    )
+
+    expect finished <= clean_run() - 8 - earlier_runs <= 2
+    _ = clean_run()
+  })
+}
+END
+stet needs src/main.stet --fix
+stet test --thorough
+
+stet build --dev src/main.stet -o example
+for collector in 8 9 10 11 12; do
+  test "$(./example 2> log.txt)" = $collector
+  test ! -s log.txt
+done
