@@ -30,7 +30,7 @@
 - `collector_bits` is fixed for a directory's life. To change it, make a new directory with a higher generation.
 - The package stores nothing. The caller keeps the save, the log and the generation.
 - The seeds follow from the generation that `Directory.new` was given, and a restore carries on from the saved ones. So the same calls give the same messages.
-- No directory could have a meter twice, a cycle, more meters than room, arrays of the wrong size for its room, seeds that aren't the last that it drew, or a bit set after its last cell. A restore doesn't ask whether the saved version and history were ever reached.
+- No directory could have a meter twice, a cycle, more meters than room, room for over 2^30, arrays of the wrong size for its room, a link order that doesn't have each meter once, seeds that aren't the last that it drew, or a bit set after its last cell. A restore doesn't ask whether the saved version and history were ever reached.
 - A log entry's place is counted from 0. An addition or a reassignment that would need a sequence number past 2^64 - 1 is refused like any other bad entry.
 - The utility issues its own meter numbers, so nobody hostile chooses them. Seeds aren't secret, and chosen numbers could force rebuilds and make one `add` take minutes.
 - The link may lose, repeat, reorder or damage a message, but nobody forges one. So messages have a checksum and no signature.

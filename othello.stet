@@ -304,7 +304,6 @@ fn flip_group(
   changed = if difference == 0 { group[..0] } else { group }
   for at, cell in changed {
     invariant arrays.contents() == flipped(before, changed[..at], difference)
-    invariant if (old arrays).is_clean() { arrays.is_clean() }
 
     arrays.flip(cell, difference)
   }

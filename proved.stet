@@ -151,6 +151,11 @@ pub fn restore_resized(
 ) -> Restored fails RestoreError {
   claim if is_resized(received, directory.save(), 42) { fails :damaged }
 
+  spec sent = directory.save()
+  proof if is_resized(received, sent, 42) and wire.decode_save(received) is not none {
+    wire.beginning_fixes_size(received, sent)
+  }
+
   Directory.restore(received, log, generation)
 }
 

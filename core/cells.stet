@@ -178,14 +178,6 @@ pub inline fn Cells.filled_by(layout: Layout, width: Width, value_at: fn(Int) ->
     }
   }
 
-  prove if all_fit { are_zeros_after_cells(bytes, layout, width) } by {
-    prove every bit in layout.cell_count() * width..8 * packed_size(layout, width) {
-      not is_set(bytes, bit)
-    } by {
-      flush_keeps_bit(unflushed, pending, flushed, bit)
-    }
-  }
-
   Cells { layout, width, bytes }
 }
 
@@ -294,7 +286,6 @@ pub fn Cells.flip(edit self, cell: Cell, difference: u32) {
   bit = Int(cell) * @width
   @bytes.store_le64(bit / 8, @bytes.load_le64(bit / 8) ^ (u64(difference) << (bit % 8)))
   proof store_flips_bits(old @bytes, @bytes, bit, difference)
-  prove bit + @width <= @layout.cell_count() * @width
   prove every other in 0..@layout.cell_count() {
     unpacked(@bytes, @width, other)
       == unpacked(old @bytes, @width, other) ^ (if other == cell { difference } else { 0 })

@@ -78,8 +78,6 @@ pub fn Forest.linked_in(
   var is_linked = List.filled(meters.size, false)
   forest.unlink_all(layout)
   for at, id in order {
-    invariant forest.is_linked() and forest.layout == layout
-    invariant forest.meter_list() == meters and forest.collectors == old collectors
     invariant is_linked.size == meters.size and marks_each_once(is_linked, order[..at])
     invariant every other, stamp in forest.stamps.of_edges { (stamp > 0) == is_linked[other] }
 

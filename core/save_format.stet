@@ -70,3 +70,13 @@ pub fn decode_save(bytes: [u8]) -> Save? {
     image,
   }
 }
+
+// Two saves that begin alike have the same size.
+pub proof fn beginning_fixes_size(first: [u8], second: [u8]) {
+  require decode_save(first) is not none, decode_save(second) is not none
+  require every at in 0..min(first.size - 4, 42) { first.get(at) == second.get(at) }
+  claim first.size == second.size
+
+  prove first.load_le32(21) == second.load_le32(21)
+  prove first[37] == second[37] and first.load_le32(38) == second.load_le32(38)
+}

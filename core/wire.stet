@@ -96,7 +96,6 @@ fn encode_image(kind: u8, header: Header, image: Image) -> List<u8> {
 
   var bytes = begin(kind, header, image_header_size + image.packed.size)
   put_image(edit bytes, image)
-  prove has_header(bytes, kind, header)
   seal(bytes)
 }
 

@@ -167,5 +167,4 @@ proof fn high_bits_are_zeros(bytes: [u8], used: Int) {
   last = bytes[bytes.size - 1]
   start = 8 * (bytes.size - 1)
   prove every k in 0..8 { is_set(bytes, start + k) == (Int(last >> k) % 2 == 1) }
-  prove (Int(last) >> used == 0) == every k in 0..8 { k < used or Int(last >> k) % 2 == 0 } by bits
 }

@@ -318,7 +318,6 @@ proof fn no_leaf_means_no_edge(edges: Edges, record: Record, nodes: [Node], leav
 
   if are_distinct(edges.meters) and is_acyclic(edges.layout, edges.meters) {
     if record.turns.find_where(turn => turn < 0) is some(id) {
-      prove is_bridge(edges.layout, edges.meters, edges.meters[id])
       prove every cut: Cut {
         if only_crosses(edges.layout, edges.meters, edges.meters[id], cut) { false }
       } by {
@@ -354,7 +353,6 @@ proof fn cut_has_leaf(edges: Edges, turns: [Int], id: Int, cut: Cut) {
   if tally(edges, turns, end, count).degree != 1 {
     next = other_edge(edges, turns, end, count, id)
     other_edge_remains(edges, turns, end, count, id)
-    prove is_bridge(layout, edges.meters, edges.meters[next])
     prove every beyond: Cut {
       if only_crosses(layout, edges.meters, edges.meters[next], beyond) {
         any cell in 0..layout.cell_count() { tally(edges, turns, cell, count).degree == 1 }
