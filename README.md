@@ -1,7 +1,7 @@
 # othello
 An updatable Othello hash, which tells small relays which collector owns a meter without storing any meter numbers. Each meter hashes to one cell in each of two arrays, and the XOR of those cells is its collector. With 1,024 collectors, a relay needs about 3.3 bytes for each meter.
 
-Headquarters keeps a `Directory`, and each change to it returns a patch of about 39 bytes. You carry the bytes to each `Relay`, since the package does no input or output. Add it to a program with `stet add DIR utility/othello`, where DIR is this folder.
+Headquarters keeps a `Directory`, and each change that relays need returns a patch of about 39 bytes. You carry the bytes to each `Relay`, since the package does no input or output. Add it to a program with `stet add DIR utility/othello`, where DIR is this folder.
 
 ```stet
 import io
@@ -58,6 +58,7 @@ fn main() {
 | `Directory.new(settings, assignments)` | Builds a directory from `(meter, collector)` pairs. A meter is a u64, and a collector has 1 to 32 bits. |
 | `add(meter, collector)` | Registers a meter, and returns a patch. If that would close a cycle or there's no room, the patch is a rebuild with new seeds, and is as large as a snapshot. |
 | `reassign(meter, collector)` | Moves a meter, and returns a patch. It never rebuilds. |
+| `assign(meter, collector)` | Leaves a meter registered at a collector, whether or not it was registered before. Returns an `outcome`, and a `patch` only if relays need one. See "Assigning". |
 | `remove(meter)` | Retires a meter. Relays need no patch for that. |
 | `lookup(meter)` | Returns the collector, or none if the meter isn't registered. |
 | `snapshot()` | Returns both arrays as one message. |
@@ -74,6 +75,17 @@ A relay only notices a lost patch when a later one arrives. To notice sooner, co
 The messages' format is at the top of core/wire.stet, and a save's is in core/save_format.stet. They have a checksum but no signature, so use a link that you trust. A relay needs memory for its arrays and for the message that it's applying or making, which is twice the arrays for a rebuild or a snapshot.
 
 A group's patch has the kind `'P'`. Older versions of this package use `'G'`, and each side refuses the other's as `:damaged`. Snapshots and rebuilds are the same in both, so while a relay and headquarters differ, the relay needs a snapshot after each group's patch.
+
+## Assigning
+`assign` suits a full list of meters, most of which haven't changed. It's refused only if the collector is too large, or a new meter would be one more than 2^30.
+
+| The meter was | `outcome` | `patch` |
+|-|-|-|
+| At that collector | `:unchanged` | None. |
+| At another collector | `:moved` | The one that `reassign` gives. |
+| Not registered | `:registered` | None if an up-to-date relay already gives that collector, as it usually does for a meter that's reconnected. Otherwise, the one that `add` gives. |
+
+With no patch, no sequence number is used. **A new meter that would close a cycle, or that there's no room for, always gives a rebuild's patch,** even if relays have it right. `add` and `reassign` always give a patch.
 
 ## Generations
 Each time that headquarters makes or restores its directory, it needs a higher generation. Take that from a counter that you save, and not from the clock, which can be set back.

@@ -67,6 +67,13 @@ Error is Shown {
 // large as a snapshot, and any other is about 39 bytes on average.
 pub data Patch { version: Version, is_rebuild: Bool, bytes: List<u8> }
 
+// What an assignment did to its meter.
+pub type Outcome = registered | moved | unchanged
+
+// There's no patch if relays don't need one. A meter that was registered without one still has to
+// be logged.
+pub data Assigned { outcome: Outcome, patch: Patch? }
+
 pub type Directory {
   forest: Forest,
   cells: Cells,
@@ -248,6 +255,35 @@ pub fn Directory.reassign(edit self, meter: Meter, collector: Collector) -> Patc
   @forest.set_collector(edge, collector)
   bytes = flip_group(edit @cells, group, meter, collector, header, proof_only(@forest.meter_list()))
   @emit(bytes, is_rebuild: false)
+}
+
+// Leaves a meter registered at a collector, whether or not it was registered before. There's no
+// patch if relays already give that collector, unless a new meter needs a rebuild. Otherwise the
+// patch is the one that `add` or `reassign` gives.
+pub fn Directory.assign(edit self, meter: Meter, collector: Collector) -> Assigned fails Error {
+  check_collector(collector, @cells.width)
+  if @lookup(meter) is some(current) {
+    if current == collector { return Assigned { outcome: :unchanged, patch: none } }
+    return Assigned { outcome: :moved, patch: @reassign(meter, collector) }
+  }
+
+  if @needs_patch(meter, collector) {
+    return Assigned { outcome: :registered, patch: @add(meter, collector) }
+  }
+
+  @forest.insert(meter, collector)
+  Assigned { outcome: :registered, patch: none }
+}
+
+// Returns whether relays have to be told of an assignment.
+fn Directory.needs_patch(self, meter: Meter, collector: Collector) -> Bool {
+  if @cells.lookup(meter) != collector { return true }
+  if @forest.find(meter) is not none { return false }
+
+  // Even with the right cells, a new meter needs a rebuild if it has no room or closes a cycle. The
+  // meters on a cycle could never be moved one at a time.
+  var walks = Walks.new()
+  @size() == @capacity or @forest.smaller_group(meter, none, edit walks) is none
 }
 
 // Retires a meter, which makes room for another. No cell changes, so there's no patch.

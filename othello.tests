@@ -90,6 +90,21 @@ test "an addition that would close a cycle rebuilds with new seeds" {
   expect relay.lookup(0) == 1 and relay.lookup(twin) == collector
 }
 
+test "assigning a meter that would close a cycle rebuilds, though relays have it right" {
+  var directory = Directory.new(settings, [(0, 1)]), relay = Relay.new(directory.snapshot())
+  layout = directory.cells.layout
+  var twin = u64(1), other = copy directory
+  while layout.cells_of(twin) != layout.cells_of(0) { twin += 1 }
+  expect relay.lookup(twin) == 1
+
+  added = other.add(twin, 1)
+  expect added.is_rebuild
+  expect directory.assign(twin, 1) == Assigned { outcome: :registered, patch: added }
+  relay.apply(added.bytes)
+  relay.apply(directory.reassign(twin, 2).bytes)
+  expect relay.lookup(0) == 1 and relay.lookup(twin) == 2
+}
+
 test "a directory grows from nothing, and its patches stay small" {
   var directory = Directory.new(Settings { collector_bits: 13, generation: 1, capacity: 0 })
   var relay = Relay.new(directory.snapshot()), rebuilds = 0, group_bytes = 0

@@ -1,6 +1,6 @@
 // Compares the package with a plain Map of meters, as SPEC.md describes it.
 
-import othello { Collector, Directory, Error, Meter, Patch, Relay, Settings }
+import othello { Collector, Directory, Error, Meter, Outcome, Patch, Relay, Settings }
 import random
 import ../core/cells { Cells }
 import ../core/plain
@@ -12,7 +12,11 @@ type FewMeters = u8 where it < 24
 // The directories here have 3 bits for a collector, so the last of these is too large.
 type FewCollectors = u8 where it <= 8
 
-type Step = add(FewMeters, FewCollectors) | reassign(FewMeters, FewCollectors) | remove(FewMeters)
+type Step =
+  | add(FewMeters, FewCollectors)
+  | reassign(FewMeters, FewCollectors)
+  | remove(FewMeters)
+  | assign(FewMeters, FewCollectors)
 
 type Owners = Map<Meter, Collector>
 
@@ -32,6 +36,10 @@ fn take_plain_step(edit owners: Owners, step: Step) fails Error {
     :remove(meter) => {
       _ = owners.swap_remove(meter) else fail :not_registered(meter)
     }
+    :assign(meter, collector) => {
+      if collector > 7 { fail :collector_too_large(collector) }
+      owners[meter] = collector
+    }
   }
 }
 
@@ -43,16 +51,51 @@ fn take_step(edit directory: Directory, step: Step) -> Patch? fails Error {
       directory.remove(meter)
       none
     }
+    :assign(meter, collector) => assign_and_compare(edit directory, meter, collector)
   }
+}
+
+// Checks an assignment against the addition or reassignment that it stands for.
+fn assign_and_compare(edit directory: Directory, meter: Meter, collector: Collector) -> Patch?
+    fails Error {
+  before = copy directory
+  assigned = directory.assign(meter, collector)
+  current = before.lookup(meter)
+  outcome: Outcome = if current is none {
+    :registered
+  } else if current == collector {
+    :unchanged
+  } else {
+    :moved
+  }
+
+  expect assigned.outcome == outcome
+  if outcome is :unchanged { expect directory.save() == before.save() }
+
+  var other = copy before
+  patch = if current is none {
+    other.add(meter, collector)
+  } else {
+    other.reassign(meter, collector)
+  }
+
+  if cells_of(before).lookup(meter) == collector and not patch.is_rebuild {
+    expect assigned.patch is none and directory.snapshot() == before.snapshot()
+  } else {
+    expect assigned.patch == patch and directory.save() == other.save()
+  }
+
+  assigned.patch
 }
 
 // Adds more often than it removes, so that the arrays fill up.
 fn random_step(edit rng: random.Rng) -> Step {
   meter = u8(rng.below(24))
   collector = u8(rng.below(9))
-  match rng.below(6) {
+  match rng.below(9) {
     0..=2 => :add(meter, collector)
     3..=4 => :reassign(meter, collector)
+    5..=6 => :assign(meter, collector)
     else => :remove(meter)
   }
 }
@@ -93,13 +136,15 @@ fn expect_to_match_model(generation: u64, steps: [Step]) -> Int {
       closes_cycle = plain.has_cycle(cells_of(before).layout, owners.keys())
       cycles += Int(closes_cycle)
       expect patch.is_rebuild == (closes_cycle or owners.size > before.capacity)
-      if not patch.is_rebuild and step is :add(changed, _) | :reassign(changed, _) {
+      if not patch.is_rebuild
+          and step is :add(changed, _) | :reassign(changed, _) | :assign(changed, _) {
         others = owners.keys().filter(meter => meter != changed)
         expect_one_group(cells_of(before), cells_of(directory), others)
       }
     }
 
     expect not plain.has_cycle(cells_of(directory).layout, owners.keys())
+    expect directory.size() <= directory.capacity
     expect directory.size() == owners.size and relay.version == directory.version
     expect relay.snapshot() == directory.snapshot()
     for n in 0..24 { expect directory.lookup(u64(n)) == owners.get(u64(n)) }

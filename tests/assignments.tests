@@ -1,0 +1,91 @@
+// Assigns meters, and checks that there's a patch just when relays need one.
+
+import othello { Assigned, Directory, Meter, Outcome, Patch, Relay, Settings, Version }
+
+const a: Meter = 4_000_000_001
+const b: Meter = 4_000_000_002
+const c: Meter = 4_000_000_003
+const d: Meter = 4_000_000_013
+
+const settings = Settings { collector_bits: 10, generation: 200 }
+
+// Returns a directory, its first save, and a relay that starts from its snapshot.
+fn start() -> (Directory, List<u8>, Relay) {
+  directory = Directory.new(settings, [(a, 7), (b, 8)])
+  relay = Relay.new(directory.snapshot())
+  expect relay.lookup(c) == 0 and relay.lookup(d) == 7
+  (directory, directory.save(), relay)
+}
+
+fn without_patch(outcome: Outcome) -> Assigned { Assigned { outcome, patch: none } }
+
+fn expect_patch(assigned: Assigned, outcome: Outcome, sequence: u64) -> Patch {
+  patch = assigned.patch else panic("there's a patch")
+  expect assigned.outcome == outcome and patch.version == Version { generation: 200, sequence }
+  patch
+}
+
+test "assigning a meter to the collector that it has changes nothing" {
+  var (directory, save, _) = start()
+  expect directory.assign(a, 7) == without_patch(:unchanged)
+  expect directory.save() == save
+  expect directory.reassign(a, 7).version == Version { generation: 200, sequence: 1 }
+}
+
+test "a move and a new meter give the patches that reassigning and adding do" {
+  var (directory, _, relay) = start()
+  moved = expect_patch(directory.assign(a, 512), :moved, 1)
+  added = expect_patch(directory.assign(c, 10), :registered, 2)
+
+  var (second, _, _) = start()
+  expect moved == second.reassign(a, 512) and added == second.add(c, 10)
+  relay.apply(moved.bytes)
+  relay.apply(added.bytes)
+  expect relay.lookup_all([a, b, c]) == [512, 8, 10]
+}
+
+test "a new meter that relays already have right needs no patch, and keeps its collector" {
+  var (directory, _, relay) = start()
+  snapshot = directory.snapshot()
+  expect directory.assign(d, 7) == without_patch(:registered)
+  expect directory.size() == 3 and directory.lookup(d) == 7
+  expect directory.version == Version { generation: 200, sequence: 0 }
+  expect directory.snapshot() == snapshot
+  expect directory.add(d, 7) fails :already_registered(d)
+
+  relay.apply(expect_patch(directory.assign(a, 512), :moved, 1).bytes)
+  expect relay.lookup_all([a, b, d]) == [512, 8, 7]
+}
+
+test "a reconnected meter only needs a patch for another collector" {
+  var (directory, _, relay) = start()
+  directory.remove(b)
+  expect directory.assign(b, 8) == without_patch(:registered)
+  expect directory.assign(b, 8) == without_patch(:unchanged)
+  directory.remove(b)
+  relay.apply(expect_patch(directory.assign(b, 9), :registered, 1).bytes)
+  expect relay.lookup(b) == 9
+}
+
+test "a refused assignment changes nothing" {
+  var (directory, save, _) = start()
+  expect directory.assign(each(a, c), 1024) fails :collector_too_large(1024)
+  expect directory.save() == save
+}
+
+test "a new meter that there's no room for rebuilds, though relays have it right" {
+  var directory = Directory.new(Settings { ..settings, capacity: 2 }, [(a, 7), (b, 8)])
+  var relay = Relay.new(directory.snapshot())
+  expect directory.assign(a, 7) == without_patch(:unchanged)
+
+  // The last place can still be filled without a patch.
+  directory.remove(b)
+  expect directory.assign(b, 8) == without_patch(:registered)
+
+  collector = relay.lookup(c)
+  var other = copy directory
+  patch = expect_patch(directory.assign(c, collector), :registered, 1)
+  expect patch.is_rebuild and patch == other.add(c, collector) and directory.capacity == 19
+  relay.apply(patch.bytes)
+  expect relay.lookup_all([a, b, c]) == [7, 8, collector]
+}
