@@ -95,9 +95,9 @@ Each time that headquarters makes or restores its directory, it needs a higher g
 **A generation that's used twice can still look like repeats.** Relays refuse the second directory's patches as `:stale` until its sequence passes theirs, and keep their old answers meanwhile.
 
 ## Restarts
-With a save and a log, headquarters can restart without sending any snapshot. The *log* is your list of what has happened since the save, in order. It has an `Entry` for each change that was accepted, which is `:add(meter, collector)`, `:reassign(meter, collector)` or `:remove(meter)`, and `:restore(generation)` for each restore.
+With a save and a log, headquarters can restart without sending any snapshot. The *log* is your list of what has happened since the save, in order. It has an `Entry` for each change that was accepted, which is `:add(meter, collector)`, `:reassign(meter, collector)`, `:assign(meter, collector)` or `:remove(meter)`, and `:restore(generation)` for each restore. An assignment that was `:unchanged` may be left out.
 
-`Directory.restore` returns a `directory`, at the new generation and sequence 0, and `patches`. Those are the log's patches, byte for byte, since some may never have been sent, and then the *handover*. That has 41 bytes, changes no cell, and takes a relay to the new generation. A restore fails with the first of these that fits:
+`Directory.restore` returns a `directory`, at the new generation and sequence 0, and `patches`. Those are the log's patches, byte for byte, since some may never have been sent, and then the *handover*. An assignment's entry only has a patch if the assignment gave one. The handover has 41 bytes, changes no cell, and takes a relay to the new generation. A restore fails with the first of these that fits:
 
 | Failure | Why |
 |-|-|
@@ -179,6 +179,7 @@ fn record_of(entry: Entry) -> List<u8> {
   (kind, number, collector): (u8, u64, u32) = match entry {
     :add(meter, collector) => ('A', meter, collector)
     :reassign(meter, collector) => ('M', meter, collector)
+    :assign(meter, collector) => ('S', meter, collector)
     :remove(meter) => ('X', meter, 0)
     :restore(generation) => ('G', generation, 0)
   }
@@ -192,6 +193,7 @@ fn entry_in(record: [u8]) -> Entry? {
   match record[0] {
     'A' => :add(record.load_le64(1), record.load_le32(9))
     'M' => :reassign(record.load_le64(1), record.load_le32(9))
+    'S' => :assign(record.load_le64(1), record.load_le32(9))
     'X' => :remove(record.load_le64(1))
     'G' => :restore(record.load_le64(1))
     else => none

@@ -77,6 +77,7 @@ internal spec fn Ledger.after(self, entry: Entry) -> Ledger? {
       if generation <= @version.generation { return none }
       Ledger { ..self, version: Version { generation, sequence: 0 } }
     }
+    :assign(_, _) => none  // The ledger can't yet say whether this uses a sequence number.
   }
 }
 

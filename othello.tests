@@ -235,13 +235,30 @@ test "a log that runs out of sequence numbers is refused, and doesn't crash the 
   var directory = Directory.new(settings, [(5, 1)])
   directory.version.sequence = u64.max_value() - 1
   save = directory.save()
-  change = each(Entry.add(6, 1), :reassign(5, 3))
+  change = each(Entry.add(6, 1), :reassign(5, 3), :assign(6, 200), :assign(5, 3))
   expect Directory.restore(save, [:reassign(5, 2), change], 3) fails :bad_entry(
     1,
     :out_of_sequence_numbers,
   )
   expect Directory.restore(save, [:reassign(5, 2), :restore(2), change], 3).patches.size == 4
   expect Directory.restore(save, [:reassign(5, 2), :remove(5)], 3).directory.size() == 0
+}
+
+test "an assignment with no patch needs no sequence number, even when there are none left" {
+  var directory = Directory.new(Settings { ..settings, capacity: 2 }, [(5, 1), (6, 2)])
+  directory.version.sequence = u64.max_value()
+  save = directory.save()
+  expect directory.assign(5, 1).patch is none
+  directory.remove(6)
+  expect directory.assign(6, 2).patch is none
+
+  log: List<Entry> = [:assign(5, 1), :remove(6), :assign(6, 2)]
+  restored = Directory.restore(save, log, 2)
+  expect restored.patches.size == 1 and restored.directory.lookup(6) == 2
+
+  // Relays have this one right too, but there's no room for it.
+  crowding = Entry.assign(7, directory.cells.lookup(7))
+  expect Directory.restore(save, [crowding], 2) fails :bad_entry(0, :out_of_sequence_numbers)
 }
 
 test "a restore's refusal says which entry is bad, and why" {

@@ -177,6 +177,7 @@ fn live(take start: Directory, save: [u8], events: [Entry]) -> (Directory, List<
         restored = Directory.restore(save, log, generation) catch _ { continue }
         directory = restored.directory
       }
+      :assign(meter, collector) => _ = directory.assign(meter, collector) catch _ { continue }
     }
 
     log.push(event)

@@ -3,8 +3,13 @@
 part of othello
 
 // One thing that has happened since a save: a change that the directory accepted, or a restore with
-// its generation.
-pub type Entry = add(Meter, Collector) | reassign(Meter, Collector) | remove(Meter) | restore(u64)
+// its generation. An assignment that was :unchanged may be left out.
+pub type Entry =
+  | add(Meter, Collector)
+  | reassign(Meter, Collector)
+  | remove(Meter)
+  | restore(u64)
+  | assign(Meter, Collector)
 
 // Why a log's entry can't be carried out.
 pub type EntryError = refused(Error) | generation_too_low | out_of_sequence_numbers
@@ -155,7 +160,7 @@ fn load(bytes: [u8]) -> Directory? {
   }
 }
 
-// Carries an entry out again, and returns its patch unless it's a removal.
+// Carries an entry out again, and returns its patch if it has one.
 fn Directory.replay(edit self, entry: Entry) -> Patch? fails EntryError {
   claim never panics
   claim succeeds == ((old self).ledger().after(entry) is not none)
@@ -171,7 +176,7 @@ fn Directory.replay(edit self, entry: Entry) -> Patch? fails EntryError {
   }
 
   // The change itself would panic, and a save can give any sequence number.
-  if entry is :add(_, _) | :reassign(_, _) and @version.sequence == u64.max_value() {
+  if @version.sequence == u64.max_value() and @needs_sequence_number(entry) {
     fail :out_of_sequence_numbers
   }
 
@@ -183,6 +188,15 @@ fn Directory.replay(edit self, entry: Entry) -> Patch? fails EntryError {
       none
     }
     :restore(generation) => @hand_over(generation) else fail :generation_too_low
+    :assign(meter, collector) => (@assign(meter, collector) catch e { fail :refused(e) }).patch
+  }
+}
+
+fn Directory.needs_sequence_number(self, entry: Entry) -> Bool {
+  match entry {
+    :add(_, _) | :reassign(_, _) => true
+    :assign(meter, collector) => @needs_patch(meter, collector)
+    :remove(_) | :restore(_) => false
   }
 }
 

@@ -1,6 +1,6 @@
 // Assigns meters, and checks that there's a patch just when relays need one.
 
-import othello { Assigned, Directory, Meter, Outcome, Patch, Relay, Settings, Version }
+import othello { Assigned, Directory, Entry, Meter, Outcome, Patch, Relay, Settings, Version }
 
 const a: Meter = 4_000_000_001
 const b: Meter = 4_000_000_002
@@ -88,4 +88,29 @@ test "a new meter that there's no room for rebuilds, though relays have it right
   expect patch.is_rebuild and patch == other.add(c, collector) and directory.capacity == 19
   relay.apply(patch.bytes)
   expect relay.lookup_all([a, b, c]) == [7, 8, collector]
+}
+
+test "a restore refuses an assignment whose collector is too large" {
+  (_, save, _) = start()
+  log: List<Entry> = [:assign(a, 7), :assign(c, 1024)]
+  expect Directory.restore(save, log, 201) fails :bad_entry(1, :refused(:collector_too_large(1024)))
+}
+
+test "after a crash, a restore returns just the patches that the assignments gave" {
+  var (directory, save, relay) = start()
+  expect directory.assign(d, 7) == without_patch(:registered)
+  expect directory.assign(a, 7) == without_patch(:unchanged)
+  moved = expect_patch(directory.assign(a, 512), :moved, 1)
+  added = expect_patch(directory.assign(c, 10), :registered, 2)
+
+  log: List<Entry> = [:assign(d, 7), :assign(a, 7), :assign(a, 512), :assign(c, 10)]
+  restored = Directory.restore(save, log, 201)
+  [first, second, handover] = restored.patches else panic("there are three patches")
+  expect first == moved and second == added and restored.directory.size() == 4
+  expect handover.version == Version { generation: 201, sequence: 0 }
+  for patch in restored.patches { relay.apply(patch.bytes) }
+  expect relay.lookup_all([a, b, c, d]) == [512, 8, 10, 7]
+
+  shorter = log.filter(entry => entry != :assign(a, 7))
+  expect Directory.restore(save, shorter, 201).patches == restored.patches
 }

@@ -51,6 +51,11 @@ fn Headquarters.change(edit self, edit rng: random.Rng) {
     return
   }
 
+  if rng.below(2) == 0 {
+    @assign(meter, collector, edit rng)
+    return
+  }
+
   if @owners.has(meter) {
     @record(:reassign(meter, collector), @directory.reassign(meter, collector))
   } else {
@@ -58,6 +63,18 @@ fn Headquarters.change(edit self, edit rng: random.Rng) {
   }
 
   @owners[meter] = collector
+}
+
+// Often takes the collector that relays already give, and only logs some of what's unchanged.
+fn Headquarters.assign(edit self, meter: Meter, other: Collector, edit rng: random.Rng) {
+  collector = if rng.below(2) == 0 { @relays[@sent.size].lookup(meter) } else { other }
+  assigned = @directory.assign(meter, collector)
+  @owners[meter] = collector
+  if assigned.patch is some(patch) {
+    @record(:assign(meter, collector), patch)
+  } else if assigned.outcome is :registered or rng.below(2) == 0 {
+    @log.push(:assign(meter, collector))
+  }
 }
 
 fn Headquarters.crash(edit self) {
