@@ -59,6 +59,20 @@ fn main() -> u8 {
     patches.count(patch => patch.is_rebuild)
   })
 
+  // The second pass has nothing to change. With the additions, the arrivals still fit in the room.
+  moves = List.filled_by(changes, n => (assignments[10 * n].0, any_collector(edit rng)))
+  arrivals = List.filled_by(count.ceil_div(50), n => (u64(changes + n), any_collector(edit rng)))
+  for (label, list) in [("moved", moves), ("unchanged", moves), ("registered", arrivals)] {
+    timed("assign, {label}", list.size, "patches:", () => {
+      before = patches.size
+      for (meter, collector) in list {
+        if directory.assign(meter, collector).patch is some(patch) { patches.push(patch) }
+      }
+
+      patches.size - before
+    })
+  }
+
   timed("Relay.apply", patches.size, "bytes in the largest small patch:", () => {
     for patch in patches { relay.apply(patch.bytes) }
     patches.filter_map(patch => if patch.is_rebuild { none } else { patch.bytes.size }).max() else 0
