@@ -261,9 +261,40 @@ pub fn Directory.reassign(edit self, meter: Meter, collector: Collector) -> Patc
 // patch if relays already give that collector, unless a new meter needs a rebuild. Otherwise the
 // patch is the one that `add` or `reassign` gives.
 pub fn Directory.assign(edit self, meter: Meter, collector: Collector) -> Assigned fails Error {
+  spec current = (old self).lookup(meter)
+  spec is_right = (old self).state().contents.lookup(meter) == collector
+  spec is_rebuild = current is none and (old self).needs_rebuild(meter)
+
+  claim never panics except [out_of_sequence_numbers]
+  claim succeeds
+    == (fits(collector, old @cells.width)
+      and (current is not none or (old self).size() < max_meters))
+  claim if succeeds {
+    @lookup(meter) == collector and @size() == (old self).size() + Int(current is none)
+  }
+
+  claim every other: Meter { other == meter or @lookup(other) == (old self).lookup(other) }
+  claim if succeeds {
+    (result.outcome is :registered) == (current is none)
+      and (result.outcome is :unchanged) == (current == collector)
+  }
+
+  claim if fails or result.outcome is :unchanged { identical(self, old self) }
+  claim if succeeds { (result.patch is none) == (is_right and not is_rebuild) }
+  claim if succeeds and result.patch is none { @state() == (old self).state() }
+  claim if succeeds and result.patch is some(patch) {
+    (old self).state().after(patch.bytes) == @state()
+      and patch.version == @version
+      and @version.sequence == old @version.sequence + 1
+  }
+
+  claim if succeeds and result.patch is some(patch) {
+    patch.is_rebuild == is_rebuild and (is_rebuild or @differs_in_one_group(old self, meter))
+  }
+
   check_collector(collector, @cells.width)
-  if @lookup(meter) is some(current) {
-    if current == collector { return Assigned { outcome: :unchanged, patch: none } }
+  if @lookup(meter) is some(owner) {
+    if owner == collector { return Assigned { outcome: :unchanged, patch: none } }
     return Assigned { outcome: :moved, patch: @reassign(meter, collector) }
   }
 
@@ -277,13 +308,28 @@ pub fn Directory.assign(edit self, meter: Meter, collector: Collector) -> Assign
 
 // Returns whether relays have to be told of an assignment.
 fn Directory.needs_patch(self, meter: Meter, collector: Collector) -> Bool {
+  claim terminates
+  claim result
+    == (@cells.contents().lookup(meter) != collector
+      or (@lookup(meter) is none and @needs_rebuild(meter)))
+
   if @cells.lookup(meter) != collector { return true }
   if @forest.find(meter) is not none { return false }
 
   // Even with the right cells, a new meter needs a rebuild if it has no room or closes a cycle. The
   // meters on a cycle could never be moved one at a time.
+  if @size() == @capacity { return true }
   var walks = Walks.new()
-  @size() == @capacity or @forest.smaller_group(meter, none, edit walks) is none
+  group = @forest.smaller_group(meter, none, edit walks) else return true
+  proof graph.bridge_adds_no_cycle(@forest.layout, @forest.meter_list(), meter, Cut {
+    cells: group,
+  })
+
+  false
+}
+
+spec fn Directory.needs_rebuild(self, added: Meter) -> Bool {
+  @size() == @capacity or not is_acyclic(@cells.layout, @forest.meter_list() + [added])
 }
 
 // Retires a meter, which makes room for another. No cell changes, so there's no patch.

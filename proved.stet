@@ -10,7 +10,11 @@ import ./core/wire
 // The directory's claims say that it takes up to max_meters, so they'd still hold if that shrank.
 claim othello.max_meters == 1 << 30
 
-pub type Change = add(Meter, Collector) | reassign(Meter, Collector) | remove(Meter)
+pub type Change =
+  | add(Meter, Collector)
+  | reassign(Meter, Collector)
+  | remove(Meter)
+  | assign(Meter, Collector)
 
 // The relay sends every registered meter's readings to its current collector.
 spec fn agrees(relay: Relay, directory: Directory) -> Bool {
@@ -19,7 +23,7 @@ spec fn agrees(relay: Relay, directory: Directory) -> Bool {
   }
 }
 
-// Returns the change's patch, or none if it was a removal or was refused.
+// Returns the change's patch, or none if it had none or was refused.
 fn make(edit directory: Directory, change: Change) -> Patch? {
   claim if result is some(patch) {
     (old directory).state().after(patch.bytes) == directory.state()
@@ -34,7 +38,30 @@ fn make(edit directory: Directory, change: Change) -> Patch? {
       directory.remove(meter) catch _ {}
       none
     }
+    :assign(meter, collector) => (directory.assign(meter, collector) catch _ { return none }).patch
   }
+}
+
+// If an assignment gives a patch, it's the one that adding the meter would have given.
+pub fn assign_or_add(start: Directory, meter: Meter, collector: Collector) -> Bool
+    fails othello.Error {
+  claim if succeeds { result }
+
+  var assigning = copy start, adding = copy start
+  added = adding.add(meter, collector)
+  assigned = assigning.assign(meter, collector).patch else return true
+  assigned == added
+}
+
+// The same goes for reassigning a meter that's registered.
+pub fn assign_or_reassign(start: Directory, meter: Meter, collector: Collector) -> Bool
+    fails othello.Error {
+  claim if succeeds { result }
+
+  var assigning = copy start, reassigning = copy start
+  moved = reassigning.reassign(meter, collector)
+  assigned = assigning.assign(meter, collector).patch else return true
+  assigned == moved
 }
 
 // A relay that starts from a snapshot and is given each patch refuses nothing, and then agrees with
