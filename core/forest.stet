@@ -9,7 +9,8 @@ part proofs/links, proofs/walks
 
 import ./cells { Cell, Collector, Layout, Meter }
 import ./graph {
-  Cut, are_distinct, far_end, is_acyclic, is_group_beside, joins, only_crosses, touches,
+  Cut, are_distinct, far_end, is_acyclic, is_group_beside, is_smaller_group, joins, only_crosses,
+  touches,
 }
 import ./peeling { lookahead }
 
@@ -331,6 +332,7 @@ pub fn Forest.smaller_group(self, meter: Meter, own: EdgeId?, edit walks: Walks)
   claim terminates
   claim if result is some(group) {
     is_group_beside(@layout, meters, meter, group)
+      and is_smaller_group(@layout, meters, meter, group)
   } else {
     own is none and not is_acyclic(@layout, meters + [meter])
   }
@@ -355,6 +357,10 @@ pub fn Forest.smaller_group(self, meter: Meter, own: EdgeId?, edit walks: Walks)
     if walk.done == walk.visits.size {
       group = walk.visits.map(visit => visit.cell)
       proof finished_walk_is_group(self, walk, meter, side, own_id, group)
+      proof if not group.has(ends[1 - side]) {
+        first_to_finish_is_smaller(self, walks.pair[1 - side], meter, side, own_id, group)
+      }
+
       return if group.has(ends[1 - side]) { none } else { group }
     }
 

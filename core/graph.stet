@@ -78,6 +78,86 @@ pub proof fn group_fits_in_arrays(layout: Layout, meters: [Meter], meter: Meter,
   pigeonhole_in_range(group, cell => Int(cell), 0, layout.cell_count())
 }
 
+// Of the two groups beside the meter, the one with fewer cells. A tie goes to its first cell's.
+pub spec fn is_smaller_group(layout: Layout, meters: [Meter], meter: Meter, group: [Cell]) -> Bool {
+  opaque
+
+  has_first = group.has(layout.end(meter, 0))
+  is_group_beside(layout, meters, meter, group) and every other: Cut {
+    if is_group_beside(layout, meters, meter, other.cells)
+        and other.cells.has(layout.end(meter, 0)) != has_first {
+      group.size < other.cells.size + Int(has_first)
+    }
+  }
+}
+
+pub spec fn is_in_smaller_group(layout: Layout, meters: [Meter], meter: Meter, cell: Int) -> Bool {
+  opaque
+
+  any group: Cut {
+    is_smaller_group(layout, meters, meter, group.cells) and group.cells.has(cell)
+  }
+}
+
+proof fn connected_cells_are_on_one_side(
+  layout: Layout,
+  meters: [Meter],
+  meter: Meter,
+  cells: [Cell],
+  cut: Cut,
+  count: Int,
+) {
+  require is_connected(layout, meters, meter, cells), only_crosses(layout, meters, meter, cut)
+  require 0 <= count <= cells.size
+  decreases count
+  claim every at in 0..count { cut.cells.has(cells[at]) == cut.cells.has(cells[0]) }
+
+  if count > 0 {
+    connected_cells_are_on_one_side(layout, meters, meter, cells, cut, count - 1)
+  }
+}
+
+// A group has all of any connected cells that it has one of.
+pub proof fn group_has_connected_cells(
+  layout: Layout,
+  meters: [Meter],
+  meter: Meter,
+  cells: [Cell],
+  group: [Cell],
+  shared_cell: Cell,
+) {
+  require is_connected(layout, meters, meter, cells), are_distinct(cells)
+  require is_group_beside(layout, meters, meter, group)
+  require cells.has(shared_cell), group.has(shared_cell)
+  claim every cell in cells { group.has(cell) }
+  claim cells.size <= group.size
+
+  connected_cells_are_on_one_side(layout, meters, meter, cells, Cut { cells: group }, cells.size)
+  pigeonhole(cells, cell => cell, group)
+}
+
+// So the graph alone decides which cells a change flips, whatever order a walk finds them in.
+pub proof fn smaller_group_is_unique(layout: Layout, meters: [Meter], meter: Meter, group: [Cell]) {
+  require is_smaller_group(layout, meters, meter, group)
+  claim every cell in 0..layout.cell_count() {
+    is_in_smaller_group(layout, meters, meter, cell) == group.has(cell)
+  }
+
+  first = layout.end(meter, 0)
+  end = if group.has(first) { first } else { layout.end(meter, 1) }
+  prove is_smaller_group(layout, meters, meter, (Cut { cells: group }).cells)
+  prove every other: Cut {
+    if is_smaller_group(layout, meters, meter, other.cells) {
+      every cell in other.cells { group.has(cell) }
+    }
+  } by {
+    prove is_group_beside(layout, meters, meter, (Cut { cells: group }).cells)
+    prove is_group_beside(layout, meters, meter, other.cells)
+    prove other.cells.has(first) == group.has(first)
+    group_has_connected_cells(layout, meters, meter, other.cells, group, end)
+  }
+}
+
 // A round trip through the stops, which takes no edge twice.
 pub spec fn is_cycle(layout: Layout, trip: [Meter], stops: [Cell]) -> Bool {
   trip.size > 0

@@ -226,3 +226,35 @@ proof fn finished_walk_is_group(
     prove only_crosses(layout, meters, meter, Cut { cells: group })
   }
 }
+
+// The other walk has already found as many cells, and they're all in the other group.
+proof fn first_to_finish_is_smaller(
+  forest: Forest,
+  other_walk: Walk,
+  meter: Meter,
+  side: Int,
+  own: EdgeId,
+  group: [Cell],
+) {
+  spec layout = forest.layout
+  spec meters = forest.meter_list()
+
+  require 0 <= side <= 1, forest.is_walk(other_walk, meter, layout.end(meter, 1 - side), own)
+  require is_group_beside(layout, meters, meter, group), group.has(layout.end(meter, side))
+  require group.size + side <= other_walk.visits.size
+
+  claim is_smaller_group(layout, meters, meter, group)
+
+  found = cells_in(other_walk.visits)
+  other_end = layout.end(meter, 1 - side)
+  prove are_distinct(found)
+  prove graph.is_connected(layout, meters, meter, found)
+  prove found[0] == other_end
+  prove every other: Cut {
+    if is_group_beside(layout, meters, meter, other.cells) and other.cells.has(other_end) {
+      found.size <= other.cells.size
+    }
+  } by {
+    graph.group_has_connected_cells(layout, meters, meter, found, other.cells, other_end)
+  }
+}
