@@ -12,7 +12,7 @@ part restarts, ledger
 
 import ./core/cells { ArraySize, Cell, Cells, Contents, fits }
 import ./core/forest { Forest, Walks, has_each_edge_once, swap_removed }
-import ./core/graph { Cut, are_distinct, is_acyclic, is_group_beside }
+import ./core/graph { Cut, are_distinct, is_acyclic, is_group_beside, is_smaller_group }
 import ./core/peeling
 import ./core/protocol { State, changed_by, flipped, state_in }
 import ./core/wire { Header, Save }
@@ -263,7 +263,7 @@ pub fn Directory.reassign(edit self, meter: Meter, collector: Collector) -> Patc
 pub fn Directory.assign(edit self, meter: Meter, collector: Collector) -> Assigned fails Error {
   spec current = (old self).lookup(meter)
   spec is_right = (old self).state().contents.lookup(meter) == collector
-  spec is_rebuild = current is none and (old self).needs_rebuild(meter)
+  spec is_rebuild = current is none and (old self).ledger().needs_rebuild(meter)
 
   claim never panics except [out_of_sequence_numbers]
   claim succeeds
@@ -292,6 +292,10 @@ pub fn Directory.assign(edit self, meter: Meter, collector: Collector) -> Assign
     patch.is_rebuild == is_rebuild and (is_rebuild or @differs_in_one_group(old self, meter))
   }
 
+  claim if succeeds {
+    (old self).ledger().after(:assign(meter, collector)) == @ledger()
+  }
+
   check_collector(collector, @cells.width)
   if @lookup(meter) is some(owner) {
     if owner == collector { return Assigned { outcome: :unchanged, patch: none } }
@@ -309,9 +313,7 @@ pub fn Directory.assign(edit self, meter: Meter, collector: Collector) -> Assign
 // Returns whether relays have to be told of an assignment.
 fn Directory.needs_patch(self, meter: Meter, collector: Collector) -> Bool {
   claim terminates
-  claim result
-    == (@cells.contents().lookup(meter) != collector
-      or (@lookup(meter) is none and @needs_rebuild(meter)))
+  claim result == @ledger().gives_patch(:assign(meter, collector))
 
   if @cells.lookup(meter) != collector { return true }
   if @forest.find(meter) is not none { return false }
@@ -326,10 +328,6 @@ fn Directory.needs_patch(self, meter: Meter, collector: Collector) -> Bool {
   })
 
   false
-}
-
-spec fn Directory.needs_rebuild(self, added: Meter) -> Bool {
-  @size() == @capacity or not is_acyclic(@cells.layout, @forest.meter_list() + [added])
 }
 
 // Retires a meter, which makes room for another. No cell changes, so there's no patch.
@@ -369,6 +367,8 @@ fn flip_group(
   spec before = (old arrays).contents()
 
   proved require is_group_beside(arrays.layout, meters, meter, group), fits(collector, arrays.width)
+  proved require is_smaller_group(arrays.layout, meters, meter, group)
+  claim arrays.contents() == with_collector(before, meters, meter, collector)
   claim arrays.layout == old arrays.layout and arrays.width == old arrays.width
   claim arrays.contents().lookup(meter) == collector
   claim every other in meters {
@@ -390,6 +390,7 @@ fn flip_group(
     arrays.flip(cell, difference)
   }
 
+  proof flips_smaller_group(before, meters, meter, collector, group)
   proof protocol.flip_changes_crossing_meter(before, changed, difference, meter)
   prove before.lookup(meter) ^ difference == collector
   prove every other in meters {
@@ -422,6 +423,8 @@ fn rebuild(edit edges: Forest, capacity: Capacity, width: Width, edit seed_state
   claim edges.meter_list() == (old edges).meter_list() and edges.collectors == old edges.collectors
   claim result.layout.array_size == array_size_for(capacity) and result.width == width
   claim peeling.are_last_seeds(result.layout, seed_state) and result.is_clean()
+  claim rebuilt(edges.meter_list(), edges.collectors, capacity, width, old seed_state)
+    == (result.contents(), seed_state)
   claim every id, meter in edges.meter_list() {
     result.contents().lookup(meter) == edges.collectors[id]
   }
@@ -432,6 +435,11 @@ fn rebuild(edit edges: Forest, capacity: Capacity, width: Width, edit seed_state
     panic("no meter is in the forest twice")
   }
 
+  prove solution(meters, edges.collectors, array_size, width, old seed_state) is some((a, s))
+    and identical(a, solved)
+    and s == seed_state
+  prove rebuilt(meters, edges.collectors, capacity, width, old seed_state)
+    == (solved.contents(), seed_state)
   edges.relink(solved.layout)
   solved
 }

@@ -196,6 +196,7 @@ fn live(take start: Directory, save: [u8], events: [Entry]) -> (Directory, List<
   for event in events {
     invariant othello.ledger_in(save, log) == directory.ledger()
 
+    spec before = directory.ledger()
     match event {
       :add(meter, collector) => _ = directory.add(meter, collector) catch _ { continue }
       :reassign(meter, collector) => _ = directory.reassign(meter, collector) catch _ { continue }
@@ -207,6 +208,9 @@ fn live(take start: Directory, save: [u8], events: [Entry]) -> (Directory, List<
       :assign(meter, collector) => _ = directory.assign(meter, collector) catch _ { continue }
     }
 
+    // Without these steps, the proof takes many times as long.
+    prove before.after(event) == directory.ledger()
+    prove othello.ledger_in(save, log + [event]) == before.after(event)
     log.push(event)
   }
 
@@ -226,6 +230,7 @@ pub fn crash_and_restore(
       and restored.size() == result.0.size()
       and restored.capacity == result.0.capacity
       and restored.ledger().width == result.0.ledger().width
+      and restored.state().contents == result.0.state().contents
       and every meter: Meter { restored.lookup(meter) == result.0.lookup(meter) }
   }
 

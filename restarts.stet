@@ -84,9 +84,7 @@ pub fn Directory.restore(save: [u8], log: [Entry], generation: u64) -> Restored 
     state_after(state_in_save(save), result.patches) == result.directory.state()
   }
 
-  claim if succeeds {
-    result.patches.size == log.count(entry => entry is not :remove(_)) + 1
-  }
+  claim if succeeds { result.patches.size == patch_count(save, log) + 1 }
 
   claim if succeeds {
     result.patches.last() is some(last) and last.bytes.first() == 'H' and last.bytes.size <= 64
@@ -98,7 +96,7 @@ pub fn Directory.restore(save: [u8], log: [Entry], generation: u64) -> Restored 
   for index, entry in log {
     invariant ledger_in(save, log[..index]) == directory.ledger()
     invariant state_after(state_in_save(save), patches) == directory.state()
-    invariant patches.size == log[..index].count(earlier => earlier is not :remove(_))
+    invariant patches.size == patch_count(save, log[..index])
 
     proof refusal_is_final(save, log, index + 1)
     patch = directory.replay(entry) catch reason { fail :bad_entry(index, reason) }
@@ -165,7 +163,10 @@ fn Directory.replay(edit self, entry: Entry) -> Patch? fails EntryError {
   claim never panics
   claim succeeds == ((old self).ledger().after(entry) is not none)
   claim if succeeds { (old self).ledger().after(entry) == @ledger() }
-  claim if succeeds { (result is none) == (entry is :remove(_)) }
+  claim if succeeds {
+    (result is not none) == (old self).ledger().gives_patch(entry)
+  }
+
   claim if succeeds {
     @state()
       == if result is some(patch) {
