@@ -110,7 +110,7 @@ A relay is given the handover by `apply`. It refuses it as `:gap` if it has miss
 **A save holds every meter's number, and a log holds some.** Guard them as you do your customer records, and never send them to a relay.
 
 This routine is safe wherever a crash falls:
-1. **Change, log, and only then send.** Have the entry on the disk before you send its patch or tell anyone that the change was made. Log removals too, though they have no patch, and don't log a change that was refused. If logging fails, stop and restore.
+1. **Change, log, and only then send.** Have the entry on the disk before you send its patch or tell anyone that the change was made. Log removals too, though they have no patch, and don't log a change that was refused. **Log an assignment by its outcome, and not by whether it has a patch:** only one that's `:unchanged` may be left out. If logging fails, stop and restore.
 2. **After a restore, log its generation, and then send all of its patches in order.** A relay calls those that it has had `:stale` or `:old_generation`.
 3. **Replace the save and empty the log in one step.** A log is only right for its own save, and `restore` can't always tell if it's given another's.
 4. **Save only once the patches so far have been delivered,** or are stored elsewhere. A new save can't give them again, so a relay that still lacks one needs a snapshot.
@@ -243,9 +243,22 @@ fn main() {
   center.log(:reassign(meter, collector))
   send(patch, edit relay, center.directory)
 
+  // This stands in for a night's list. Relays happen to have its second meter right already.
+  var changes = 0
+  for (listed, owner) in [(u64(4_000_000_002), u32(8)), (4_000_000_003, 0)] {
+    assigned = center.directory.assign(listed, owner)
+    if assigned.outcome is :unchanged { continue }  // Logging this would do no harm.
+
+    // A meter that was registered with no patch still has to be logged, or a crash would lose it.
+    center.log(:assign(listed, owner))
+    if assigned.patch is some(needed) { send(needed, edit relay, center.directory) }
+    changes += 1
+  }
+
   // Every patch has been delivered, so it's safe to save. A real log can be far longer.
   if center.log_size >= 4 { center.save() }
   Console.print("{relay.lookup(meter)}")  // 8, and then 9, 10 and so on
+  Console.print("{changes} changes in the list")  // 2, and then always 0
 }
 ```
 

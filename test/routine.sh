@@ -14,17 +14,19 @@ awk '/^```/ { fences += 1; next } fences == 3' "$package/README.md" > src/main.s
 cat > src/main.tests <<'END'
 import server/scenarios { CommandResult, run_command }
 
-// Returns the collector that a run printed.
-fn clean_run() -> Int {
+// Returns the collector that a run printed. Once a run has finished, the list has no more changes.
+fn clean_run(finished_runs: Int) -> Int {
   run = run_command("")
   expect run.exit_code == 0 and run.stderr == ""
-  run.stdout.trim().to_int() else panic("it prints a number")
+  [collector, changes] = run.stdout.lines() else panic("it prints two lines")
+  if finished_runs > 0 { expect changes == "0 changes in the list" }
+  collector.to_int() else panic("it prints a number")
 }
 
-test "wherever a crash falls, no move is lost and the relay needs no snapshot" with scenarios {
+test "wherever a crash falls, no change is lost and the relay needs no snapshot" with scenarios {
   earlier_runs = each(0..=3)
   scenarios.run(main, autostart: false, () => {
-    for n in 0..earlier_runs { expect clean_run() == 8 + n }
+    for n in 0..earlier_runs { expect clean_run(n) == 8 + n }
     var finished = 0
     simulate(
       () => for _ in 0..2 {
@@ -34,8 +36,8 @@ test "wherever a crash falls, no move is lost and the relay needs no snapshot" w
       }
     )
 
-    expect finished <= clean_run() - 8 - earlier_runs <= 2
-    _ = clean_run()
+    expect finished <= clean_run(earlier_runs + finished) - 8 - earlier_runs <= 2
+    _ = clean_run(earlier_runs + finished + 1)
   })
 }
 END
@@ -43,7 +45,10 @@ stet needs src/main.stet --fix
 stet test --thorough
 
 stet build --dev src/main.stet -o example
+changes=2
 for collector in 8 9 10 11 12; do
-  test "$(./example 2> log.txt)" = $collector
+  test "$(./example 2> log.txt)" = "$collector
+$changes changes in the list"
   test ! -s log.txt
+  changes=0
 done
