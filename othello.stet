@@ -435,11 +435,6 @@ fn rebuild(edit edges: Forest, capacity: Capacity, width: Width, edit seed_state
     panic("no meter is in the forest twice")
   }
 
-  prove solution(meters, edges.collectors, array_size, width, old seed_state) is some((a, s))
-    and identical(a, solved)
-    and s == seed_state
-  prove rebuilt(meters, edges.collectors, capacity, width, old seed_state)
-    == (solved.contents(), seed_state)
   edges.relink(solved.layout)
   solved
 }

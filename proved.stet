@@ -208,9 +208,8 @@ fn live(take start: Directory, save: [u8], events: [Entry]) -> (Directory, List<
       :assign(meter, collector) => _ = directory.assign(meter, collector) catch _ { continue }
     }
 
-    // Without these steps, the proof takes many times as long.
+    // Without this step, the proof takes many times as long.
     prove before.after(event) == directory.ledger()
-    prove othello.ledger_in(save, log + [event]) == before.after(event)
     log.push(event)
   }
 

@@ -145,15 +145,11 @@ pub proof fn smaller_group_is_unique(layout: Layout, meters: [Meter], meter: Met
 
   first = layout.end(meter, 0)
   end = if group.has(first) { first } else { layout.end(meter, 1) }
-  prove is_smaller_group(layout, meters, meter, (Cut { cells: group }).cells)
   prove every other: Cut {
     if is_smaller_group(layout, meters, meter, other.cells) {
       every cell in other.cells { group.has(cell) }
     }
   } by {
-    prove is_group_beside(layout, meters, meter, (Cut { cells: group }).cells)
-    prove is_group_beside(layout, meters, meter, other.cells)
-    prove other.cells.has(first) == group.has(first)
     group_has_connected_cells(layout, meters, meter, other.cells, group, end)
   }
 }

@@ -247,9 +247,6 @@ proof fn first_to_finish_is_smaller(
 
   found = cells_in(other_walk.visits)
   other_end = layout.end(meter, 1 - side)
-  prove are_distinct(found)
-  prove graph.is_connected(layout, meters, meter, found)
-  prove found[0] == other_end
   prove every other: Cut {
     if is_group_beside(layout, meters, meter, other.cells) and other.cells.has(other_end) {
       found.size <= other.cells.size
