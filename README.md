@@ -276,6 +276,8 @@ bench/main.stet measured these on one core of a server, with 10-bit collectors.
 | `save` | 0.01 s | 0.2 s |
 | `Directory.restore`, with an empty log | 0.05 s | 0.8 s |
 
+`assign` takes about as long as `add` or `reassign`, and about a sixth of that for a meter that's unchanged.
+
 ## What's proved
 These hold for any meters, collectors, seeds and sizes. proved.stet has the laws about a directory and a relay together, core/protocol.stet says what each message means, and ledger.stet what a save and a log mean.
 
@@ -285,12 +287,13 @@ These hold for any meters, collectors, seeds and sizes. proved.stet has the laws
 - **A relay refuses every message that has lost its end as `:damaged`,** even if its last four bytes are a right checksum. The same goes for one that has gained bytes anywhere after its first 26. A relay accepts no message of the kind `'G'`, and a group's patch never has a kind that older relays know.
 - A relay never calls a message from another generation stale. It refuses a whole message of the right kind as `:old_generation` exactly when its generation is lower than the relay's.
 - A message that a relay refuses, or a change that headquarters refuses, changes nothing.
-- A directory acts like a map from meters to collectors: a change affects its own meter and no other. It's refused only if the collector is too large, the meter is already registered (or for `reassign` and `remove`, isn't), or there would be more than 2^30 meters, and then it always is.
-- The graph never has a cycle. An addition rebuilds exactly when it would close one or there's no room. Any other addition, and any reassignment, only changes cells in one connected group beside the meter.
-- Each addition or reassignment raises the sequence number by exactly one. A removal changes neither that number nor any cell.
+- A directory acts like a map from meters to collectors: a change affects its own meter and no other. It's refused only if the collector is too large, the meter is already registered for `add` or isn't for `reassign` or `remove`, or there would be more than 2^30 meters, and then it always is.
+- The graph never has a cycle. An addition rebuilds exactly when it would close one or there's no room. Any other addition, and any reassignment, only changes cells in the smaller of the two connected groups beside the meter.
+- **An assignment has no patch exactly when an up-to-date relay already gives its collector and no rebuild is needed.** It then changes no cell and uses no sequence number. Otherwise its patch is the very one that `add` or `reassign` would have given. Its outcome is right, and one that's `:unchanged` leaves the whole directory as it was.
+- Each addition, reassignment or assignment with a patch raises the sequence number by exactly one. A removal changes neither that number nor any cell.
 - The arrays have 2.33 cells for each meter that there's room for, and at most two more. A directory only grows when it's full, and then has room for at most an eighth more meters than it holds, plus 16.
-- **A restore with the whole log loses nothing.** It's refused only if the new generation is too low. Otherwise it has the meters, collectors, collector size and room of the directory that crashed, through any earlier restores, and all that's proved of a directory holds for it.
-- A relay from the time of the save accepts each of the patches that a restore returns, and then sends every registered meter to the restored directory's collector. There's one for each entry but a removal, and the handover is last. That they're the bytes which were first sent is only tested.
+- **A restore with the whole log loses nothing.** It's refused only if the new generation is too low. Otherwise it has the meters, collectors, collector size, room and cells of the directory that crashed, through any earlier restores, and all that's proved of a directory holds for it.
+- A relay from the time of the save accepts each of the patches that a restore returns, and then sends every registered meter to the restored directory's collector. There's one for each entry but a removal or an assignment that needs none, and the handover is last. That they're the bytes which were first sent is only tested.
 - A handover has at most 64 bytes, and changes no cell. A relay in an earlier generation accepts it exactly when it has the version and history that it leaves from. Otherwise it says `:gap` if its version is earlier than that, and `:diverged` if not.
 - A restore says `:damaged` exactly when the bytes aren't one whole save with a right checksum, or have the impossible contents that NOTES.md lists. That includes every save that has lost its end, or gained bytes after its first 42, whatever its checksum. Next it names the first entry that can't be carried out, and the new generation is checked last. No save or log can crash it.
 - Saving changes nothing, and a save takes at most 24 bytes a meter, plus a snapshot's size, plus 100. A relay refuses it as `:damaged`.
@@ -298,7 +301,7 @@ These hold for any meters, collectors, seeds and sizes. proved.stet has the laws
 - No message or meter number can crash or hang a relay, and a single lookup allocates nothing. No call can crash headquarters, until a directory has made 2^64 - 1 changes. Its `lookup`, `reassign`, `remove`, `snapshot` and `save` always end.
 
 ## Where the proofs stop
-- **`Directory.new` and `add` aren't proved to end,** and so nor is a restore of a log that has additions, since they may draw seeds until those give no cycle, and about half do. Someone who can choose meter numbers can spoil each draw in advance, and make one call take minutes. Those calls' searches of the graph and each round of peeling are proved to end. A meter that's listed twice is never accepted, but that the draws stop for it is only tested.
+- **`Directory.new`, `add` and `assign` aren't proved to end,** and so nor is a restore of a log that has additions or assignments, since they may draw seeds until those give no cycle, and about half do. Someone who can choose meter numbers can spoil each draw in advance, and make one call take minutes. Those calls' searches of the graph and each round of peeling are proved to end. A meter that's listed twice is never accepted, but that the draws stop for it is only tested.
 - **Other damage and divergence are detected by 32-bit checksums.** It's proved that a relay compares them, but about one in four billion damaged messages or diverged histories would match, and a forger can always make one match. The relay may then give wrong answers until it catches up. Bytes that are put in among a message's first 26 count as such damage, if they happen to leave it with a size field that's right for its new length.
 - **What the log has lost is detected by that same history.** A relay that accepts a handover from a short or wrong log has the right answers, short of such a match. That's only tested, in tests/crashes.tests.
 - Running out of memory isn't covered, and nor is what a relay answers for a meter that isn't registered, beyond that it fits in `collector_bits`.
@@ -307,10 +310,10 @@ These hold for any meters, collectors, seeds and sizes. proved.stet has the laws
 ## What's only tested
 - Short of such a match, a patch that has a flipped bit is refused, and so is one from a directory that has diverged. tests/link.tests runs relays on a link that loses, repeats, reorders and damages messages.
 - The other refusals give the right reason, such as `:gap` and not `:diverged`, and so does a log's bad entry.
-- A restore returns the very bytes that the log's changes and restores first gave, so a relay can follow from any point since the save. tests/crashes.tests compares them after random changes, saves and crashes, and test/restart.stet does with 5 million meters.
+- A restore returns the very bytes that the log's changes and restores first gave, so a relay can follow from any point since the save. tests/crashes.tests compares them after random changes, saves and crashes, and test/restart.stet and test/nightly.stet do with 5 million meters.
 - A save with a flipped bit is refused, and a relay's snapshot is the same bytes as headquarters'.
 - The routine under "Restarts" loses nothing and needs no snapshot. test/routine.sh runs its example with simulated kills, power cuts and disk failures.
 - The hash functions and the messages' bytes are the ones that relays in the field expect. The proofs show that both sides of this package agree, and examples that were worked by hand fix the format.
-- A change flips the smaller of the two groups, patches average under 44 bytes, and rebuilds are rare and use new seeds. test/millions.stet checks the sizes, and every meter, with 3.6 million of them.
+- Patches average under 44 bytes, and rebuilds are rare and use new seeds. test/millions.stet checks the sizes, and every meter, with 3.6 million of them.
 - A directory starts with the room that `Settings.capacity` asks for, or else with an eighth to spare.
 - A relay holds no more than its arrays and one message, even during a rebuild or while it makes a snapshot. test/memory.stet measures that.
