@@ -279,7 +279,7 @@ bench/main.stet measured these on one core of a server, with 10-bit collectors.
 `assign` takes about as long as `add` or `reassign`, and about a sixth of that for a meter that's unchanged.
 
 ## What's proved
-These hold for any meters, collectors, seeds and sizes. proved.stet has the laws about a directory and a relay together, core/protocol.stet says what each message means, and ledger.stet what a save and a log mean.
+These hold for any meters, collectors, seeds and sizes. A relay's *history* is a 32-bit checksum of the patches that led to its state. proved.stet has the laws about a directory and a relay together, core/protocol.stet says what each message means, and ledger.stet what a save and a log mean.
 
 - **After each patch, a relay sends every registered meter to its current collector.** That covers the whole way, from the graph through the bytes of a snapshot or a patch to the relay's packed arrays, and it includes rebuilds. `lookup_all` gives the same answers as `lookup`.
 - A relay accepts the patch that's next. If a directory's patches are lost, repeated or reordered, it refuses all of the others, and keeps the right answers for the version that it has reached. It never accepts a patch with the wrong generation, sequence number, history or checksum.
@@ -293,17 +293,17 @@ These hold for any meters, collectors, seeds and sizes. proved.stet has the laws
 - Each addition, reassignment or assignment with a patch raises the sequence number by exactly one. A removal changes neither that number nor any cell.
 - The arrays have 2.33 cells for each meter that there's room for, and at most two more. A directory only grows when it's full, and then has room for at most an eighth more meters than it holds, plus 16.
 - **A restore with the whole log loses nothing.** It's refused only if the new generation is too low. Otherwise it has the meters, collectors, collector size, room and cells of the directory that crashed, through any earlier restores, and all that's proved of a directory holds for it.
-- A relay from the time of the save accepts each of the patches that a restore returns, and then sends every registered meter to the restored directory's collector. There's one for each entry but a removal or an assignment that needs none, and the handover is last. That they're the bytes which were first sent is only tested.
-- A handover has at most 64 bytes, and changes no cell. A relay in an earlier generation accepts it exactly when it has the version and history that it leaves from. Otherwise it says `:gap` if its version is earlier than that, and `:diverged` if not.
+- A relay from the time of the save accepts each of the patches that a restore returns, and then sends every registered meter to the restored directory's collector. Each entry that needs a patch has one, and the handover is last. It's only tested that those are the bytes that were first sent, and so that a relay which has already had some of them can follow too.
+- A handover has at most 64 bytes, and changes no cell. A relay in an earlier generation accepts it exactly when the relay has the version and history that the handover leaves from. Otherwise the relay says `:gap` if it's at an earlier version, and `:diverged` if not.
 - A restore says `:damaged` exactly when the bytes aren't one whole save with a right checksum, or have the impossible contents that NOTES.md lists. That includes every save that has lost its end, or gained bytes after its first 42, whatever its checksum. Next it names the first entry that can't be carried out, and the new generation is checked last. No save or log can crash it.
 - Saving changes nothing, and a save takes at most 24 bytes a meter, plus a snapshot's size, plus 100. A relay refuses it as `:damaged`.
 - A relay that starts from another's snapshot has the same version, history and cells.
 - No message or meter number can crash or hang a relay, and a single lookup allocates nothing. No call can crash headquarters, until a directory has made 2^64 - 1 changes. Its `lookup`, `reassign`, `remove`, `snapshot` and `save` always end.
 
 ## Where the proofs stop
-- **`Directory.new`, `add` and `assign` aren't proved to end,** and so nor is a restore of a log that has additions or assignments, since they may draw seeds until those give no cycle, and about half do. Someone who can choose meter numbers can spoil each draw in advance, and make one call take minutes. Those calls' searches of the graph and each round of peeling are proved to end. A meter that's listed twice is never accepted, but that the draws stop for it is only tested.
-- **Other damage and divergence are detected by 32-bit checksums.** It's proved that a relay compares them, but about one in four billion damaged messages or diverged histories would match, and a forger can always make one match. The relay may then give wrong answers until it catches up. Bytes that are put in among a message's first 26 count as such damage, if they happen to leave it with a size field that's right for its new length.
-- **What the log has lost is detected by that same history.** A relay that accepts a handover from a short or wrong log has the right answers, short of such a match. That's only tested, in tests/crashes.tests.
+- **`Directory.new`, `add`, `assign` and `restore` aren't proved to end.** They may have to draw seeds until the graph has no cycle, which about half of all draws give. Someone who can choose meter numbers can spoil each draw in advance, and make one call take minutes. Each draw, each search of the graph and the reading of a save are proved to end. A list that has a meter twice is never accepted, but it's only tested that `Directory.new` stops drawing and refuses it.
+- **Other damage and divergence are detected by 32-bit checksums.** It's proved that relays and restores compare them, but about one in four billion damaged messages, damaged saves or diverged histories would match, and a forger can always make one match. The relay may then give wrong answers until it catches up. Bytes that are put in among a message's first 26 count as such damage, if they happen to leave it with a size field that's right for its new length.
+- **A lost log entry can go unnoticed.** Relays detect a loss by that same 32-bit history, so only if it changes the patches that they've had. A removal, or an assignment with no patch, can be lost with no warning, and the restored directory then has a meter too many or too few. Short of a chance match, a relay that accepts the handover still agrees with the restored directory. That's only tested, in tests/crashes.tests.
 - Running out of memory isn't covered, and nor is what a relay answers for a meter that isn't registered, beyond that it fits in `collector_bits`.
 - The proofs rely on the claims of Stet's own libraries.
 
@@ -312,7 +312,7 @@ These hold for any meters, collectors, seeds and sizes. proved.stet has the laws
 - The other refusals give the right reason, such as `:gap` and not `:diverged`, and so does a log's bad entry.
 - A restore returns the very bytes that the log's changes and restores first gave, so a relay can follow from any point since the save. tests/crashes.tests compares them after random changes, saves and crashes, and test/restart.stet and test/nightly.stet do with 5 million meters.
 - A save with a flipped bit is refused, and a relay's snapshot is the same bytes as headquarters'.
-- The routine under "Restarts" loses nothing and needs no snapshot. test/routine.sh runs its example with simulated kills, power cuts and disk failures.
+- The routine under "Restarts" loses nothing and needs no snapshot. test/routine.sh runs its example with simulated kills, power cuts and disk failures, mostly one at a time. A kill and then a power cut can leave the example unable to start, as REVIEWS.md shows.
 - The hash functions and the messages' bytes are the ones that relays in the field expect. The proofs show that both sides of this package agree, and examples that were worked by hand fix the format.
 - Patches average under 44 bytes, and rebuilds are rare and use new seeds. test/millions.stet checks the sizes, and every meter, with 3.6 million of them.
 - A directory starts with the room that `Settings.capacity` asks for, or else with an eighth to spare.
