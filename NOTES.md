@@ -1,7 +1,7 @@
 # Notes
 
 ## Open questions
-- **May an assignment give a patch though relays already have the right collector?** The ticket says that it gives none, even for a new meter. But if that meter would close a cycle, or there's no room for it, rules 4, 6 and 13 need a rebuild, and rule 1 needs relays to be sent it. We keep those rules, so in just those two cases `assign` gives the rebuild's patch, as `add` does.
+There are none.
 
 ## Rules that must always hold
 1. After each complete patch, a relay sends every registered meter's readings to its current collector.
@@ -20,7 +20,7 @@
 14. A relay refuses a save as `:damaged`. An older relay refuses a handover as `:damaged`, and can still follow a restored directory from its snapshot.
 15. A save takes at most 24 bytes a meter, plus a snapshot's size, plus 100. A handover takes at most 64 bytes, and changes no cell.
 16. A relay's snapshot is the same bytes as headquarters' at that point, and making it takes no more memory than the arrays and that message.
-17. An assignment gives no patch, and uses no sequence number, exactly when an up-to-date relay already gives that collector and no rebuild is needed. Otherwise it gives the very patch that adding or reassigning would. A restore returns a patch for its entry only if it gave one.
+17. An assignment gives no patch, and uses no sequence number, exactly when an up-to-date relay already gives that collector and no rebuild is needed. A new meter that would close a cycle, or that there's no room for, always needs one. Any patch is the very one that adding or reassigning would give. A restore returns a patch for its entry only if it gave one.
 18. An assignment that's unchanged leaves the directory as it was, so the log may have it or leave it out.
 
 ## Other rules
