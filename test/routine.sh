@@ -12,7 +12,19 @@ cd "$program"
 stet add "$package" utility/othello
 awk '/^```/ { fences += 1; next } fences == 3' "$package/README.md" > src/main.stet
 cat > src/main.tests <<'END'
-import server/scenarios { CommandResult, run_command }
+import server/scenarios { CommandResult, read_file_bytes, remove_file, run_command, write_file }
+
+fn bytes_in(path: Str) -> List<u8> { read_file_bytes(path) else panic("{path} is there") }
+
+fn take_away(path: Str) -> List<u8> {
+  bytes = bytes_in(path)
+  remove_file(path)
+  bytes
+}
+
+fn printed(collector: Int, changes: Int) -> CommandResult {
+  CommandResult { stdout: "{collector}\n{changes} changes in the list\n" }
+}
 
 // Returns the collector that a run printed. Once a run has finished, the list has no more changes.
 fn clean_run(finished_runs: Int) -> Int {
@@ -38,6 +50,27 @@ test "wherever a crash falls, no change is lost and the relay needs no snapshot"
 
     expect finished <= clean_run(earlier_runs + finished) - 8 - earlier_runs <= 2
     _ = clean_run(earlier_runs + finished + 1)
+  })
+}
+
+fn expect_missing_journal() {
+  relay = read_file_bytes("relay.bin")
+  run = run_command("")
+  expect run.exit_code == 1 and run.stdout == "" and run.stderr.contains("journal.bin is missing")
+  expect read_file_bytes("journal.bin") is none and read_file_bytes("relay.bin") == relay
+}
+
+test "a missing journal stops it until the journal is put back" with scenarios {
+  scenarios.run(main, autostart: false, () => {
+    for n in 0..3 { expect clean_run(n) == 8 + n }
+    journal = take_away("journal.bin")
+    for _ in 0..2 { expect_missing_journal() }
+    relay = take_away("relay.bin")
+    expect_missing_journal()
+
+    write_file("journal.bin", journal)
+    write_file("relay.bin", relay)
+    expect run_command("") == printed(11, 0)
   })
 }
 END
