@@ -12,7 +12,33 @@ cd "$program"
 stet add "$package" utility/othello
 awk '/^```/ { fences += 1; next } fences == 3' "$package/README.md" > src/main.stet
 cat > src/main.tests <<'END'
-import server/scenarios { CommandResult, read_file_bytes, remove_file, run_command, write_file }
+import server/scenarios {
+  CommandResult, main_host, read_file_bytes, remove_file, run_command, write_file,
+}
+
+// A run makes fewer changes to the disk than this, counting its syncs.
+const max_changes = 50
+
+type Step = Int where 0 <= it < max_changes
+
+// A power cut's seed chooses what's lost of all that wasn't synced, and 0 loses everything.
+type Crash = kill | power_cut(u8)
+
+// Leaves the disk as it would be if a run crashed after that many changes to it.
+fn crashed_run(changes: Step, crash: Crash) {
+  before = main_host().edit_disk(disk => {
+    disk.snapshot_at = changes
+    disk.changes_tried
+  })
+
+  run = run_command("")
+  expect run.exit_code == 0 and run.stderr == ""
+  main_host().edit_disk(disk => {
+    expect disk.changes_tried - before < max_changes
+    disk = disk.at_snapshot()
+    if crash is :power_cut(seed) { disk.restart(Int(seed)) }
+  })
+}
 
 fn bytes_in(path: Str) -> List<u8> { read_file_bytes(path) else panic("{path} is there") }
 
@@ -71,6 +97,34 @@ test "a missing journal stops it until the journal is put back" with scenarios {
     write_file("journal.bin", journal)
     write_file("relay.bin", relay)
     expect run_command("") == printed(11, 0)
+  })
+}
+
+test "once a relay has had anything, no loss of files passes for a first start" with scenarios {
+  scenarios.run(main, autostart: false, () => {
+    for _ in 0..each(1, 2) { crashed_run(each(0..max_changes), :kill) }
+    if read_file_bytes("relay.bin") is none { return }
+
+    // Any one of headquarters' other files has to be enough.
+    files = main_host().edit_disk(disk => disk.files.keys())
+    others = files.filter(name => name.ends_with(".txt"))
+    kept = others[each(0..others.size)]
+    for name in files {
+      if name != kept and name != "relay.bin" { remove_file(name) }
+    }
+
+    if each(false, true) { remove_file("relay.bin") }
+    expect_missing_journal()
+  })
+}
+
+test "after a crash anywhere in the first run, the next one succeeds" with scenarios {
+  scenarios.run(main, autostart: false, () => {
+    crashed_run(each(0..max_changes), each(:kill, :power_cut(0), :power_cut(1), :power_cut(2)))
+
+    // The move is the first record, and comes after 132 bytes.
+    has_move = read_file_bytes("journal.bin")?.get(132) == 'M'
+    expect clean_run(0) == if has_move { 9 } else { 8 }
   })
 }
 END
