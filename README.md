@@ -125,20 +125,28 @@ import utility/othello { Directory, Entry, Patch, Relay, Settings }
 // The journal has a save's size, that save, and then a record for each entry of its log.
 const journal: Path = "journal.bin"
 const record_size = 17
+const counter: Path = "generation.txt"
+
+// This says "afresh" while a new directory may be made, and "started" before any relay is given it.
+const status_file: Path = "status.txt"
 
 type Problem = unreadable_counter | damaged_journal
+type MissingJournal {}
+
+MissingJournal is Shown {
+  fn text(self) -> Text { "{journal} is missing, and relays may still be using its directory" }
+}
 
 // `end` is where the journal's last whole record ends.
 type Headquarters { directory: Directory, log_size: Size = 0, end: Size = 0 }
 
 // Returns headquarters, and the patches that have to be sent before any others.
 fn start() -> (Headquarters, List<Patch>) {
-  generation = next_generation()
+  status = io.read_text(status_file) catch io.Error { reason: :missing, .. } { "" }
   bytes = io.read(journal) catch io.Error { reason: :missing, .. } {
-    settings = Settings { collector_bits: 10, generation }
-    var first = Headquarters { directory: Directory.new(settings, [(4_000_000_001, 7)]) }
-    first.save()
-    return (first, [])
+    is_first_start = status == "" and not io.exists(counter)
+    if not is_first_start and status.trim() != "afresh" { fail MissingJournal {} }
+    return (start_afresh(), [])
   }
 
   save_size = bytes.le64(0) else fail Problem.damaged_journal
@@ -153,10 +161,22 @@ fn start() -> (Headquarters, List<Patch>) {
   // A crash can only tear the last record, whose patch was never sent.
   if bytes.size - end > record_size { fail Problem.damaged_journal }
 
+  generation = next_generation()
   restored = Directory.restore(save, log, generation)
   var center = Headquarters { directory: restored.directory, log_size: log.size, end }
   center.log(:restore(generation))
+  io.save(status_file, "started\n")
   (center, restored.patches)
+}
+
+fn start_afresh() -> Headquarters {
+  // Without this, a crash would leave a counter and no journal, as if the journal had been lost.
+  io.save(status_file, "afresh\n")
+  settings = Settings { collector_bits: 10, generation: next_generation() }
+  var center = Headquarters { directory: Directory.new(settings, [(4_000_000_001, 7)]) }
+  center.save()
+  io.save(status_file, "started\n")
+  center
 }
 
 // Replaces the save and empties the log, in one step.
@@ -168,6 +188,7 @@ fn Headquarters.save(edit self) {
 
 // The entry is on the disk when this returns. If it fails, stop, and start again.
 fn Headquarters.log(edit self, entry: Entry) {
+  if not io.exists(journal) { fail MissingJournal {} }  // Opening it would make an empty one.
   var file = io.open_appender(journal)
   file.cut_to(@end)
   file.add(record_of(entry))
@@ -202,7 +223,7 @@ fn entry_in(record: [u8]) -> Entry? {
 
 fn next_generation() -> u64 {
   var generation = u64(1)
-  io.update("generation.txt", saved => {
+  io.update(counter, saved => {
     if saved is some(digits) {
       last = digits.trim().to_u64() else fail Problem.unreadable_counter
       generation = last + 1
@@ -261,6 +282,13 @@ fn main() {
   Console.print("{changes} changes in the list")  // 2, and then always 0
 }
 ```
+
+### Lost and damaged files
+Headquarters' files are journal.bin, generation.txt and status.txt. relay.bin is the relay's.
+
+**If the journal is missing, the example stops** and changes nothing, since a new directory would misdirect every meter. Put the journal back. It tells this from a first start by either of its other two files, so **losing all of headquarters' files looks like a first start,** and it then makes a new directory.
+
+**To start afresh on purpose,** stop headquarters, move the journal away, and write the word `afresh` in status.txt. Keep generation.txt, so that the new directory has a higher generation than any relay. The next run makes that directory, and every relay needs its snapshot.
 
 ## Speed
 bench/main.stet measured these on one core of a server, with 10-bit collectors.

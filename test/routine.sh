@@ -12,6 +12,7 @@ cd "$program"
 stet add "$package" utility/othello
 awk '/^```/ { fences += 1; next } fences == 3' "$package/README.md" > src/main.stet
 cat > src/main.tests <<'END'
+import codec
 import server/scenarios {
   CommandResult, main_host, read_file_bytes, remove_file, run_command, write_file,
 }
@@ -89,12 +90,12 @@ fn expect_missing_journal() {
 test "a missing journal stops it until the journal is put back" with scenarios {
   scenarios.run(main, autostart: false, () => {
     for n in 0..3 { expect clean_run(n) == 8 + n }
-    journal = take_away("journal.bin")
+    journal_bytes = take_away("journal.bin")
     for _ in 0..2 { expect_missing_journal() }
     relay = take_away("relay.bin")
     expect_missing_journal()
 
-    write_file("journal.bin", journal)
+    write_file("journal.bin", journal_bytes)
     write_file("relay.bin", relay)
     expect run_command("") == printed(11, 0)
   })
@@ -125,6 +126,59 @@ test "after a crash anywhere in the first run, the next one succeeds" with scena
     // The move is the first record, and comes after 132 bytes.
     has_move = read_file_bytes("journal.bin")?.get(132) == 'M'
     expect clean_run(0) == if has_move { 9 } else { 8 }
+  })
+}
+
+test "logging doesn't make a new journal if the old one has been moved away" with scenarios {
+  scenarios.run(main, autostart: false, () => main_host().run_function(() => {
+    var (center, _) = start()
+    io.remove(journal)
+    expect center.log(:remove(4_000_000_001)) fails MissingJournal {}
+    expect not io.exists(journal)
+  }))
+}
+
+test "it starts afresh when it's told to, and only once" with scenarios {
+  scenarios.run(main, autostart: false, () => {
+    for n in 0..3 { expect clean_run(n) == 8 + n }
+    remove_file("journal.bin")
+    write_file("status.txt", "afresh\n")
+    run = run_command("")
+    expect run.exit_code == 0 and run.stdout == printed(8, 2).stdout
+    expect run_command("") == printed(9, 0)
+
+    remove_file("journal.bin")
+    expect_missing_journal()
+  })
+}
+
+// These are the files that the example left after one run, before it had a status.
+fn write_older_files() {
+  write_hex("journal.bin", [
+    "7c0000000000000044010000000000000000000000000000004a1e1fbb01000000110000002bf894fe72f36e3c0a",
+    "14000000c15c0289ec2d0a9167ec8e65a18debbe0000000000000000c00100000000000000000000000000000000",
+    "00000000000000000000000000000000000000000000000001286bee00000000000000003cd65c8e4d01286bee00",
+    "000000080000005e9b1e3b5302286bee0000000008000000cade0a4a5303286bee00000000000000001c693f8d",
+  ])
+  write_hex("relay.bin", [
+    "53010000000000000002000000000000002933ac350a14000000c15c0289ec2d0a9167ec8e65a18debbe00000000",
+    "00000000000200000000000020000000000000000000000000000000000000000000000000000000000000000000",
+    "fd7f9724",
+  ])
+  write_file("generation.txt", "1\n")
+}
+
+fn write_hex(path: Str, lines: [Str]) {
+  write_file(path, codec.from_hex(lines.join("")) else panic("it's hex"))
+}
+
+test "an older example's files still open, and their journal is missed too" with scenarios {
+  scenarios.run(main, autostart: false, () => {
+    write_older_files()
+    journal_bytes = take_away("journal.bin")
+    expect_missing_journal()
+    write_file("journal.bin", journal_bytes)
+    expect run_command("") == printed(9, 0)
   })
 }
 END
