@@ -181,6 +181,32 @@ test "an older example's files still open, and their journal is missed too" with
     expect run_command("") == printed(9, 0)
   })
 }
+
+// Crashes a run when it has written its restore to the journal, and hasn't yet synced that.
+fn crash_while_logging_restore(crash: Crash) {
+  size = bytes_in("journal.bin").size
+  for changes in 0..max_changes {
+    before = main_host().edit_disk(disk => disk.at_snapshot())
+    crashed_run(changes, :kill)
+    if bytes_in("journal.bin").size > size {
+      if crash is :power_cut(seed) { main_host().edit_disk(disk => disk.restart(Int(seed))) }
+      return
+    }
+
+    main_host().edit_disk(disk => { disk = before.at_snapshot() })
+  }
+
+  panic("the run logs its restore")
+}
+
+test "it starts after a kill and then a power cut" with scenarios {
+  scenarios.run(main, autostart: false, () => {
+    expect run_command("") == printed(8, 2)
+    crash_while_logging_restore(:kill)
+    crash_while_logging_restore(:power_cut(u8(each(0..30))))
+    expect run_command("") == printed(9, 0)
+  })
+}
 END
 stet needs src/main.stet --fix
 stet test --thorough
