@@ -17,16 +17,18 @@ import server/scenarios {
   CommandResult, main_host, read_file_bytes, remove_file, run_command, write_file,
 }
 
-// A run makes fewer changes to the disk than this, counting its syncs.
-const max_changes = 50
+// A run makes fewer changes to the disk than this, counting its syncs, unless many crashes have
+// left it patches to send.
+const max_changes = 60
 
 type Step = Int where 0 <= it < max_changes
 
 // A power cut's seed chooses what's lost of all that wasn't synced, and 0 loses everything.
 type Crash = kill | power_cut(u8)
 
-// Leaves the disk as it would be if a run crashed after that many changes to it.
-fn crashed_run(changes: Step, crash: Crash) {
+// Leaves the disk as it would be if a run crashed after that many changes to it. Returns how many
+// the whole run would have made.
+fn crashed_run(changes: Step, crash: Crash) -> Int {
   before = main_host().edit_disk(disk => {
     disk.snapshot_at = changes
     disk.changes_tried
@@ -35,10 +37,19 @@ fn crashed_run(changes: Step, crash: Crash) {
   run = run_command("")
   expect run.exit_code == 0 and run.stderr == ""
   main_host().edit_disk(disk => {
-    expect disk.changes_tried - before < max_changes
+    made = disk.changes_tried - before
     disk = disk.at_snapshot()
     if crash is :power_cut(seed) { disk.restart(Int(seed)) }
+    made
   })
+}
+
+// Repeats the test for each point in a run. Returns false for those past its end, which add nothing.
+fn crash_at_each_point(crash: Crash) -> Bool {
+  changes = each(0..max_changes)
+  made = crashed_run(changes, crash)
+  expect made < max_changes
+  changes <= made
 }
 
 fn bytes_in(path: Str) -> List<u8> { read_file_bytes(path) else panic("{path} is there") }
@@ -103,7 +114,10 @@ test "a missing journal stops it until the journal is put back" with scenarios {
 
 test "once a relay has had anything, no loss of files passes for a first start" with scenarios {
   scenarios.run(main, autostart: false, () => {
-    for _ in 0..each(1, 2) { crashed_run(each(0..max_changes), :kill) }
+    for _ in 0..each(1, 2) {
+      if not crash_at_each_point(:kill) { return }
+    }
+
     if read_file_bytes("relay.bin") is none { return }
 
     // Any one of headquarters' other files has to be enough.
@@ -121,7 +135,7 @@ test "once a relay has had anything, no loss of files passes for a first start" 
 
 test "after a crash anywhere in the first run, the next one succeeds" with scenarios {
   scenarios.run(main, autostart: false, () => {
-    crashed_run(each(0..max_changes), each(:kill, :power_cut(0), :power_cut(1), :power_cut(2)))
+    _ = crash_at_each_point(each(:kill, :power_cut(0), :power_cut(1), :power_cut(2)))
 
     // The move is the first record, and comes after 132 bytes.
     has_move = read_file_bytes("journal.bin")?.get(132) == 'M'
@@ -187,7 +201,7 @@ fn crash_while_logging_restore(crash: Crash) {
   size = bytes_in("journal.bin").size
   for changes in 0..max_changes {
     before = main_host().edit_disk(disk => disk.at_snapshot())
-    crashed_run(changes, :kill)
+    _ = crashed_run(changes, :kill)
     if bytes_in("journal.bin").size > size {
       if crash is :power_cut(seed) { main_host().edit_disk(disk => disk.restart(Int(seed))) }
       return
@@ -205,6 +219,79 @@ test "it starts after a kill and then a power cut" with scenarios {
     crash_while_logging_restore(:kill)
     crash_while_logging_restore(:power_cut(u8(each(0..30))))
     expect run_command("") == printed(9, 0)
+  })
+}
+
+// Returns what a run would print after a power cut, and leaves the disk as it was.
+fn printed_after_power_cut(seed: Int) -> (Int, Int) {
+  before = main_host().edit_disk(disk => disk.at_snapshot())
+  main_host().edit_disk(disk => disk.restart(seed))
+  run = run_command("")
+  expect run.exit_code == 0 and run.stderr == ""
+  main_host().edit_disk(disk => { disk = before.at_snapshot() })
+  [collector, changes, ..] = run.stdout.words().filter_map(word => word.to_int()) else {
+    panic("it prints two numbers")
+  }
+
+  (collector, changes)
+}
+
+test "it starts after two kills at any points and then a power cut" with scenarios {
+  scenarios.run(main, autostart: false, () => {
+    earlier_runs = each(0, 1)
+    if earlier_runs == 1 { expect run_command("") == printed(8, 2) }
+    if not crash_at_each_point(:kill) or not crash_at_each_point(:kill) { return }
+    for seed in 0..6 { expect 0 <= printed_after_power_cut(seed).0 - 8 - earlier_runs <= 2 }
+  })
+}
+
+test "no run of crashes stops it, loses a synced change or needs a snapshot" (
+  crashes: [(Step, Crash); 12],
+) with scenarios {
+  scenarios.run(main, autostart: false, () => {
+    var synced = printed_after_power_cut(0)
+    for (changes, crash) in crashes {
+      _ = crashed_run(changes, crash)
+      for seed in reverse 0..6 {
+        (collector, unassigned) = printed_after_power_cut(seed)
+        expect collector >= synced.0 and unassigned <= synced.1
+        if seed == 0 { synced = (collector, unassigned) }
+      }
+    }
+  })
+}
+
+// The first run leaves three records, which begin at these bytes.
+const records = [132, 149, 166]
+
+fn expect_damaged_journal(damaged: [u8]) {
+  write_file("journal.bin", damaged)
+  expect run_command("") == CommandResult { exit_code: 1, stderr: "error: damaged_journal\n" }
+  expect bytes_in("journal.bin") == damaged
+}
+
+test "a flipped bit is refused in any record but the last, which is dropped" with scenarios {
+  scenarios.run(main, autostart: false, () => {
+    expect run_command("") == printed(8, 2)
+    var bytes = bytes_in("journal.bin")
+    expect bytes.size == 183
+    at = each(records[0]..bytes.size)
+    bytes[at] ^= u8(1) << (at % 8)
+    if at < records[2] {
+      expect_damaged_journal(bytes)
+    } else {
+      write_file("journal.bin", bytes)
+      expect run_command("") == printed(9, 1)
+    }
+  })
+}
+
+test "synced records that have turned to zeros aren't taken for a torn write" with scenarios {
+  scenarios.run(main, autostart: false, () => {
+    expect run_command("") == printed(8, 2)
+    var bytes = bytes_in("journal.bin")
+    for at in each(records[0]..records[2])..bytes.size { bytes[at] = 0 }
+    expect_damaged_journal(bytes)
   })
 }
 END
