@@ -111,7 +111,7 @@ A relay is given the handover by `apply`. It refuses it as `:gap` if it has miss
 
 This routine is safe wherever a crash falls:
 1. **Change, log, and only then send.** Have the entry on the disk before you send its patch or tell anyone that the change was made. Log removals too, though they have no patch, and don't log a change that was refused. **Log an assignment by its outcome, and not by whether it has a patch:** only one that's `:unchanged` may be left out. If logging fails, stop and restore.
-2. **After a restore, log its generation, and then send all of its patches in order.** A relay calls those that it has had `:stale` or `:old_generation`.
+2. **After a restore, sync the log that you read, log the new generation, and then send all of the patches in order.** A kill can leave an entry that reads back but isn't on the disk yet. A relay calls those that it has had `:stale` or `:old_generation`.
 3. **Replace the save and empty the log in one step.** A log is only right for its own save, and `restore` can't always tell if it's given another's.
 4. **Save only once the patches so far have been delivered,** or are stored elsewhere. A new save can't give them again, so a relay that still lacks one needs a snapshot.
 
@@ -158,11 +158,18 @@ fn start() -> (Headquarters, List<Patch>) {
     end += record_size
   }
 
-  // A crash can only tear the last record, whose patch was never sent.
-  if bytes.size - end > record_size { fail Problem.damaged_journal }
+  // A crash can only tear the last record, whose patch was never sent. An older version of this
+  // example, which had no status, could leave zeros after that too.
+  if bytes.size - end > record_size {
+    has_older_zeros = status == "" and bytes[end + record_size..].all(byte => byte == 0)
+    if not has_older_zeros { fail Problem.damaged_journal }
+  }
 
   generation = next_generation()
   restored = Directory.restore(save, log, generation)
+
+  // A run that was killed may have left its last record unsynced, and there must never be two such.
+  io.sync(journal)
   var center = Headquarters { directory: restored.directory, log_size: log.size, end }
   center.log(:restore(generation))
   io.save(status_file, "started\n")
@@ -290,6 +297,8 @@ Headquarters' files are journal.bin, generation.txt and status.txt. relay.bin is
 
 **To start afresh on purpose,** stop headquarters, move the journal away, and write the word `afresh` in status.txt. Keep generation.txt, so that the new directory has a higher generation than any relay. The next run makes that directory, and every relay needs its snapshot.
 
+A damaged record with another after it stops the example with `damaged_journal`. **Damage to the last record can't be told from a torn write,** so that record is dropped with no warning, even if it was synced. If there's no status.txt, as with an older version of this example, so are any zeros after it.
+
 ## Speed
 bench/main.stet measured these on one core of a server, with 10-bit collectors.
 
@@ -340,7 +349,7 @@ These hold for any meters, collectors, seeds and sizes. A relay's *history* is a
 - The other refusals give the right reason, such as `:gap` and not `:diverged`, and so does a log's bad entry.
 - A restore returns the very bytes that the log's changes and restores first gave, so a relay can follow from any point since the save. tests/crashes.tests compares them after random changes, saves and crashes, and test/restart.stet and test/nightly.stet do with 5 million meters.
 - A save with a flipped bit is refused, and a relay's snapshot is the same bytes as headquarters'.
-- The routine under "Restarts" loses nothing and needs no snapshot. test/routine.sh runs its example with simulated kills, power cuts and disk failures, mostly one at a time. A kill and then a power cut can leave the example unable to start, as REVIEWS.md shows.
+- The routine under "Restarts" always starts after kills and power cuts, loses nothing that was synced, and needs no snapshot. test/routine.sh runs its example with two kills at every pair of points before a power cut, with twelve random crashes in a row, and with disk failures, mostly one at a time. It also tests what's said under "Lost and damaged files".
 - The hash functions and the messages' bytes are the ones that relays in the field expect. The proofs show that both sides of this package agree, and examples that were worked by hand fix the format.
 - Patches average under 44 bytes, and rebuilds are rare and use new seeds. test/millions.stet checks the sizes, and every meter, with 3.6 million of them.
 - A directory starts with the room that `Settings.capacity` asks for, or else with an eighth to spare.

@@ -196,6 +196,16 @@ test "an older example's files still open, and their journal is missed too" with
   })
 }
 
+test "an older example's journal opens after a kill and then a power cut" with scenarios {
+  scenarios.run(main, autostart: false, () => {
+    write_older_files()
+    write_file("generation.txt", "3\n")
+    write_file("journal.bin", bytes_in("journal.bin") + List.filled(each(34, 51), u8(0)))
+    _ = crash_at_each_point(each(:kill, :power_cut(0), :power_cut(4)))
+    expect clean_run(1) is 9 | 10
+  })
+}
+
 // Crashes a run when it has written its restore to the journal, and hasn't yet synced that.
 fn crash_while_logging_restore(crash: Crash) {
   size = bytes_in("journal.bin").size
