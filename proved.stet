@@ -23,6 +23,14 @@ spec fn agrees(relay: Relay, directory: Directory) -> Bool {
   }
 }
 
+// A relay passes the check that README.md recommends exactly when it has the directory's version
+// and history.
+pub fn passes_check(relay: Relay, directory: Directory) -> Bool {
+  claim result == (relay.state().header == directory.state().header)
+
+  relay.version == directory.version
+}
+
 // Returns the change's patch, or none if it had none or was refused.
 fn make(edit directory: Directory, change: Change) -> Patch? {
   claim if result is some(patch) {

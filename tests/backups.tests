@@ -1,6 +1,7 @@
 // Checks whether a relay agrees with the directory, as after headquarters goes back to a backup.
 
-import othello { Directory, Meter, Relay, Settings, Version }
+import othello { Directory, Meter, Patch, Relay, Settings, Version }
+import random
 
 const a: Meter = 4_000_000_001
 const b: Meter = 4_000_000_002
@@ -32,4 +33,60 @@ test "after a backup reuses a generation, a relay at the same version doesn't ag
 
   relay.catch_up(second.directory.snapshot())
   expect relay.lookup_all([a, b]) == [7, 9] and agrees(relay, second.directory)
+}
+
+// With this few, two directories often make the same change, and one soon has to grow.
+const meter_count = 24
+
+// Returns the change's patch, if it has one.
+fn change(edit directory: Directory, edit rng: random.Rng) -> Patch? {
+  meter = a + u64(rng.below(meter_count))
+  if directory.lookup(meter) is not none and rng.below(4) == 0 {
+    directory.remove(meter)
+    return none
+  }
+
+  directory.assign(meter, u32(rng.below(3))).patch
+}
+
+// A directory at one point in its life, with the patches that led there and a relay that had them.
+data Stage { directory: Directory, patches: List<Patch>, relay: Relay }
+
+fn Stage.send(edit self, take patch: Patch) {
+  @relay.apply(patch.bytes)
+  @patches.push(patch)
+}
+
+test "however backups fork a directory, a relay agrees just if it had the same patches" (
+  seed: u64,
+) {
+  var rng = random.new(seed)
+  (directory, _, relay) = start()
+  var stages: List<Stage> = [Stage { directory, patches: [], relay }]
+  for _ in 0..8 {
+    var stage = stages[rng.below(stages.size)]
+    for step in 0..15 {
+      if step == 0 or rng.below(10) == 0 {
+        generation = stage.directory.version.generation + 1
+        restored = Directory.restore(stage.directory.save(), [], generation)
+        stage.directory = restored.directory
+        stage.send(restored.patches[0])
+      } else if change(edit stage.directory, edit rng) is some(patch) {
+        stage.send(patch)
+      }
+
+      stages.push(stage)
+    }
+  }
+
+  for center in stages {
+    for other in stages {
+      expect agrees(other.relay, center.directory) == (other.patches == center.patches)
+      if not agrees(other.relay, center.directory) { continue }
+      for n in 0..meter_count {
+        collector = center.directory.lookup(a + u64(n)) else continue
+        expect other.relay.lookup(a + u64(n)) == collector
+      }
+    }
+  }
 }
