@@ -24,6 +24,7 @@ There are none.
 18. An assignment that's unchanged leaves the directory as it was, so the log may have it or leave it out.
 19. The example for restarts never replaces a relay's arrays with a new directory's just because its journal is missing. It tells that from a first start by headquarters' own files.
 20. No run of kills and power cuts stops that example from starting, loses a synced change, or makes its relay need a snapshot. It refuses a damaged record that has a synced one after it.
+21. Short of a chance match of the 32-bit history, a relay that passes `agrees_with` sends every registered meter to its current collector. One that has had every patch always passes, and one at another version, or that got there by other patches, doesn't.
 
 ## Other rules
 - A change flips the smaller of the two groups beside the meter. An addition or a reassignment that leaves every cell as it was still has a patch and a sequence number.
@@ -32,6 +33,7 @@ There are none.
 - Adding a meter that's already registered is refused, even with the same collector, and so is listing one twice at the start.
 - A directory starts with room for an eighth more meters than it has, plus 16, unless `Settings.capacity` gives enough. When it's full, it grows by the same rule. It never shrinks, and holds at most 2^30 meters, since cells are numbered in 32 bits.
 - `collector_bits` is fixed for a directory's life. To change it, make a new directory with a higher generation.
+- A fingerprint that's cut, lengthened or damaged just doesn't agree.
 - The package stores nothing. The caller keeps the save, the log and the generation.
 - An older example wrote no status.txt. If its first run crashed before it made the journal, that looks like a lost journal, so today's example stops until it's told to start afresh.
 - That older example could also leave several unsynced records as zeros. So while there's no status.txt, zeros at the journal's end are dropped however many there are, though they might be damage.

@@ -62,6 +62,7 @@ fn main() {
 | `remove(meter)` | Retires a meter. Relays need no patch for that. |
 | `lookup(meter)` | Returns the collector, or none if the meter isn't registered. |
 | `snapshot()` | Returns both arrays as one message. |
+| `agrees_with(fingerprint)` | Says whether the relay that gave this fingerprint is at the directory's version, and got there by the same patches. |
 | `save()` | Returns all of the directory as bytes: 12 for each meter, a snapshot's size and 16 more. **A save holds meter numbers.** |
 | `Directory.restore(save, log, generation)` | Returns the directory that a save and a log lead to, and the patches that take relays there. See "Restarts". |
 | `Relay.new(snapshot)` | Starts a relay. |
@@ -69,8 +70,9 @@ fn main() {
 | `apply(patch)` | Applies the next patch whole, or refuses it as `:stale`, `:old_generation`, `:gap`, `:diverged`, `:damaged` or `:wrong_kind`. |
 | `catch_up(snapshot)` | Jumps to a snapshot. One that's older than the relay is refused as `:stale`, or as `:old_generation` if its generation is lower. |
 | `snapshot()` | Returns the same bytes as headquarters' snapshot at the relay's version, to restart from or to pass to a neighbor. |
+| `fingerprint()` | Returns 20 bytes to send to headquarters, for `agrees_with`. |
 
-A relay only notices a lost patch when a later one arrives. To notice sooner, compare `relay.version` with `directory.version` from time to time.
+A relay only notices a lost patch when a later one arrives. **So from time to time, send `relay.fingerprint()` to headquarters, and check it with `directory.agrees_with`.** If the relay doesn't agree once its patches have had time to arrive, send it a snapshot. Don't just compare versions, which can be equal though the relay is wrong.
 
 The messages' format is at the top of core/wire.stet, and a save's is in core/save_format.stet. They have a checksum but no signature, so use a link that you trust. A relay needs memory for its arrays and for the message that it's applying or making, which is twice the arrays for a rebuild or a snapshot.
 
@@ -92,7 +94,12 @@ Each time that headquarters makes or restores its directory, it needs a higher g
 
 `:stale` is only for the relay's own generation, and you can drop such a message. **Don't ignore `:old_generation`.** The message may just be late, or headquarters may have come back with a lower generation, and a relay can't tell which. So compare `relay.version` with `directory.version`. If headquarters is behind, the relay is refusing all of its changes. Then raise your saved counter, make the directory again with a generation above every relay's, and send each relay a snapshot.
 
-**A generation that's used twice can still look like repeats.** Relays refuse the second directory's patches as `:stale` until its sequence passes theirs, and keep their old answers meanwhile.
+**A generation that's used twice can still look like repeats.** Relays refuse the second directory's patches as `:stale` until its sequence passes theirs, and keep their old answers meanwhile. `agrees_with` finds such a relay.
+
+**To go back to a backup safely,** never let the counter go back with it:
+1. Stop headquarters, and put back the save and its log, but keep today's counter. If that's lost, set it above every generation that may have been used, even by a relay that's out of reach.
+2. Restore, and send the patches as usual. The changes since the backup are lost, so make them again.
+3. Check every relay with `agrees_with`, and send a snapshot to each that doesn't agree. If one refuses that as `:stale` or `:old_generation`, the counter was too low, so raise it above that relay's generation and restore again.
 
 ## Restarts
 With a save and a log, headquarters can restart without sending any snapshot. The *log* is your list of what has happened since the save, in order. It has an `Entry` for each change that was accepted, which is `:add(meter, collector)`, `:reassign(meter, collector)`, `:assign(meter, collector)` or `:remove(meter)`, and `:restore(generation)` for each restore. An assignment that was `:unchanged` may be left out.
@@ -254,6 +261,14 @@ fn send(patch: Patch, edit relay: Relay, directory: Directory) {
   io.save("relay.bin", relay.snapshot())
 }
 
+// After headquarters goes back to a backup, a relay can take every patch for a repeat and be wrong.
+fn check(edit relay: Relay, directory: Directory) {
+  if directory.agrees_with(relay.fingerprint()) { return }
+  Log.line("a relay needs a snapshot: it doesn't agree with the directory")
+  relay.catch_up(directory.snapshot())
+  io.save("relay.bin", relay.snapshot())
+}
+
 fn main() {
   _lock = io.lock("headquarters.lock", 0s)
   var (center, unsent) = start()
@@ -263,6 +278,7 @@ fn main() {
 
   var relay = Relay.new(kept)
   for patch in unsent { send(patch, edit relay, center.directory) }
+  check(edit relay, center.directory)
 
   // Change, log, and only then send. Each run moves the meter on to the next collector.
   meter = u64(4_000_000_001)
@@ -334,12 +350,14 @@ These hold for any meters, collectors, seeds and sizes. A relay's *history* is a
 - A handover has at most 64 bytes, and changes no cell. A relay in an earlier generation accepts it exactly when the relay has the version and history that the handover leaves from. Otherwise the relay says `:gap` if it's at an earlier version, and `:diverged` if not.
 - A restore says `:damaged` exactly when the bytes aren't one whole save with a right checksum, or have the impossible contents that NOTES.md lists. That includes every save that has lost its end, or gained bytes after its first 42, whatever its checksum. Next it names the first entry that can't be carried out, and the new generation is checked last. No save or log can crash it.
 - Saving changes nothing, and a save takes at most 24 bytes a meter, plus a snapshot's size, plus 100. A relay refuses it as `:damaged`.
+- **A relay passes `agrees_with` exactly when it has the directory's version and history.** So one that has had every patch, or has caught up, always passes, and one at another version never does.
 - A relay that starts from another's snapshot has the same version, history and cells.
 - No message or meter number can crash or hang a relay, and a single lookup allocates nothing. No call can crash headquarters, until a directory has made 2^64 - 1 changes. Its `lookup`, `reassign`, `remove`, `snapshot` and `save` always end.
 
 ## Where the proofs stop
 - **`Directory.new`, `add`, `assign` and `restore` aren't proved to end.** They may have to draw seeds until the graph has no cycle, which about half of all draws give. Someone who can choose meter numbers can spoil each draw in advance, and make one call take minutes. Each draw, each search of the graph and the reading of a save are proved to end. A list that has a meter twice is never accepted, but it's only tested that `Directory.new` stops drawing and refuses it.
 - **Other damage and divergence are detected by 32-bit checksums.** It's proved that relays and restores compare them, but about one in four billion damaged messages, damaged saves or diverged histories would match, and a forger can always make one match. The relay may then give wrong answers until it catches up. Bytes that are put in among a message's first 26 count as such damage, if they happen to leave it with a size field that's right for its new length.
+- **That a relay which passes `agrees_with` has the right answers rests on the history too.** About one in four billion relays that reached the same version by other patches would pass. That the rest don't is only tested, in tests/backups.tests.
 - **A lost log entry can go unnoticed.** Relays detect a loss by that same 32-bit history, so only if it changes the patches that they've had. A removal, or an assignment with no patch, can be lost with no warning, and the restored directory then has a meter too many or too few. Short of a chance match, a relay that accepts the handover still agrees with the restored directory. That's only tested, in tests/crashes.tests.
 - Running out of memory isn't covered, and nor is what a relay answers for a meter that isn't registered, beyond that it fits in `collector_bits`.
 - The proofs rely on the claims of Stet's own libraries.

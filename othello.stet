@@ -354,6 +354,16 @@ pub fn Directory.snapshot(self) -> List<u8> {
   wire.encode_snapshot(Header { version: @version, history: @history }, @cells.image())
 }
 
+// Returns whether the relay that gave this fingerprint has reached the directory's version, and by
+// the same patches. Equal versions don't show that, since a generation may have been used twice.
+pub fn Directory.agrees_with(self, fingerprint: [u8]) -> Bool {
+  claim never panics
+  claim terminates
+  claim result == (wire.decode_fingerprint(fingerprint) == @state().header)
+
+  wire.decode_fingerprint(fingerprint) == Header { version: @version, history: @history }
+}
+
 // Gives a meter its collector by flipping the group beside it, and returns the patch that makes the
 // same change at a relay.
 fn flip_group(

@@ -23,12 +23,11 @@ spec fn agrees(relay: Relay, directory: Directory) -> Bool {
   }
 }
 
-// A relay passes the check that README.md recommends exactly when it has the directory's version
-// and history.
+// A relay passes headquarters' check exactly when it has the directory's version and history.
 pub fn passes_check(relay: Relay, directory: Directory) -> Bool {
   claim result == (relay.state().header == directory.state().header)
 
-  relay.version == directory.version
+  directory.agrees_with(relay.fingerprint())
 }
 
 // Returns the change's patch, or none if it had none or was refused.
@@ -75,7 +74,7 @@ pub fn assign_or_reassign(start: Directory, meter: Meter, collector: Collector) 
 // A relay that starts from a snapshot and is given each patch refuses nothing, and then agrees with
 // the directory.
 pub fn follow_changes(edit directory: Directory, changes: [Change]) -> Relay fails Refusal {
-  claim succeeds and agrees(result, directory)
+  claim succeeds and agrees(result, directory) and passes_check(result, directory)
 
   var relay = Relay.new(directory.snapshot())
   for change in changes {
@@ -136,7 +135,7 @@ spec fn are_in_sequence(stages: [Directory], patches: [Patch]) -> Bool {
 pub fn catch_up_and_follow(edit relay: Relay, edit directory: Directory, change: Change)
     fails Refusal {
   claim succeeds == (old relay.version <= old directory.version)
-  claim if succeeds { agrees(relay, directory) }
+  claim if succeeds { agrees(relay, directory) and passes_check(relay, directory) }
 
   relay.catch_up(directory.snapshot())
   if make(edit directory, change) is some(patch) { relay.apply(patch.bytes) }
@@ -252,6 +251,7 @@ pub fn crash_and_restore(
 pub fn follow_restore(start: Directory, log: [Entry], generation: u64) -> (Relay, Directory)?
     fails Refusal {
   claim succeeds and if result is some((relay, directory)) { agrees(relay, directory) }
+  claim if succeeds and result is some((relay, directory)) { passes_check(relay, directory) }
 
   var relay = Relay.new(start.snapshot())
   restored = Directory.restore(start.save(), log, generation) catch _ { return none }

@@ -162,6 +162,13 @@ pub fn Relay.snapshot(self) -> List<u8> {
   wire.encode_snapshot(Header { version: @version, history: @history }, @cells.image())
 }
 
+// Returns the few bytes that headquarters needs for `Directory.agrees_with`.
+pub fn Relay.fingerprint(self) -> List<u8> {
+  claim result.size == 20 and wire.decode_fingerprint(result) == @state().header
+
+  wire.encode_fingerprint(Header { version: @version, history: @history })
+}
+
 // Two directories can give out the same version, if one is a copy or a generation was used twice.
 // Then only the history keeps one's patch from scrambling the other's cells.
 fn Relay.check_follows(self, header: Header) fails Refusal {

@@ -33,6 +33,9 @@
 // So each message begins by fixing its own size, and a cut is found without the checksum's help.
 //
 // Never use the kind 'G'. Older relays read it as a group's patch that has no count.
+//
+// A relay's fingerprint goes the other way, and has just its generation, sequence number and
+// history, in 20 bytes. It needs no checksum, since a damaged one doesn't match.
 
 must not panic
 
@@ -46,6 +49,7 @@ const image_header_size = 21
 const group_header_size = 8
 const handover_size = 16
 const checksum_size = 4
+const fingerprint_size = 20
 
 // Says which directory a state comes from, and how many patches that had emitted.
 pub data Version { generation: u64, sequence: u64 }
@@ -143,6 +147,22 @@ pub fn encode_handover(generation: u64, start: Header) -> List<u8> {
   bytes.put_le64(start.version.generation)
   bytes.put_le64(start.version.sequence)
   seal(bytes)
+}
+
+pub fn encode_fingerprint(header: Header) -> List<u8> {
+  claim decode_fingerprint(result) == header
+
+  var bytes = List<u8>()
+  bytes.put_le64(header.version.generation)
+  bytes.put_le64(header.version.sequence)
+  bytes.put_le32(header.history)
+  bytes
+}
+
+pub fn decode_fingerprint(bytes: [u8]) -> Header? {
+  if bytes.size != fingerprint_size { return none }
+  version = Version { generation: bytes.load_le64(0), sequence: bytes.load_le64(8) }
+  Header { version, history: bytes.load_le32(16) }
 }
 
 spec fn has_header(bytes: [u8], kind: u8, header: Header) -> Bool {

@@ -304,6 +304,29 @@ test "synced records that have turned to zeros aren't taken for a torn write" wi
     expect_damaged_journal(bytes)
   })
 }
+
+test "a relay that reached headquarters' version by other patches gets a snapshot" with scenarios {
+  scenarios.run(main, autostart: false, () => {
+    expect run_command("") == printed(8, 2)
+    other = Directory.new(Settings { collector_bits: 10, generation: 2 }, [(4_000_000_001, 512)])
+    write_file("relay.bin", other.snapshot())
+    stderr = "a relay needs a snapshot: it doesn't agree with the directory\n"
+    expect run_command("") == CommandResult { ..printed(9, 0), stderr }
+    expect run_command("") == printed(10, 0)
+  })
+}
+
+test "it goes back to a backup of its journal, if it keeps the counter" with scenarios {
+  scenarios.run(main, autostart: false, () => {
+    expect run_command("") == printed(8, 2)
+    backup = bytes_in("journal.bin")
+    for n in 0..each(1..=3) { expect run_command("") == printed(9 + n, 0) }
+    write_file("journal.bin", backup)
+    run = run_command("")
+    expect run.stdout == printed(9, 0).stdout and run.stderr.contains("a relay needs a snapshot")
+    expect run_command("") == printed(10, 0)
+  })
+}
 END
 stet needs src/main.stet --fix
 stet test --thorough

@@ -5,6 +5,7 @@ import random
 
 const a: Meter = 4_000_000_001
 const b: Meter = 4_000_000_002
+const d: Meter = 4_000_000_013
 
 // Returns a directory, its first save, and a relay that starts from its snapshot.
 fn start() -> (Directory, List<u8>, Relay) {
@@ -12,8 +13,7 @@ fn start() -> (Directory, List<u8>, Relay) {
   (directory, directory.save(), Relay.new(directory.snapshot()))
 }
 
-// This is the check that README.md recommends.
-fn agrees(relay: Relay, directory: Directory) -> Bool { relay.version == directory.version }
+fn agrees(relay: Relay, directory: Directory) -> Bool { directory.agrees_with(relay.fingerprint()) }
 
 test "after a backup reuses a generation, a relay at the same version doesn't agree" {
   var (_, save, relay) = start()
@@ -33,6 +33,31 @@ test "after a backup reuses a generation, a relay at the same version doesn't ag
 
   relay.catch_up(second.directory.snapshot())
   expect relay.lookup_all([a, b]) == [7, 9] and agrees(relay, second.directory)
+}
+
+test "a relay agrees whenever it has had every patch" {
+  var (directory, _, relay) = start()
+  expect directory.assign(d, 7).patch is none
+  directory.remove(b)
+  expect agrees(relay, directory)
+
+  moved = directory.reassign(a, 512)
+  expect not agrees(relay, directory)
+  relay.apply(moved.bytes)
+  expect agrees(relay, directory) and agrees(Relay.new(relay.snapshot()), directory)
+}
+
+test "a fingerprint has a snapshot's version and history, and a damaged one doesn't agree" {
+  var (directory, _, relay) = start()
+  relay.apply(directory.reassign(a, 512).bytes)
+  var fingerprint = relay.fingerprint()
+  expect fingerprint == directory.snapshot()[1..21]
+  expect not directory.agrees_with(fingerprint + [0])
+
+  at = each(0..fingerprint.size)
+  expect not directory.agrees_with(fingerprint[..at])
+  fingerprint[at] ^= u8(1) << each(0..8)
+  expect not directory.agrees_with(fingerprint)
 }
 
 // With this few, two directories often make the same change, and one soon has to grow.
