@@ -1,0 +1,14 @@
+#!/bin/sh
+# Checks that a growing relay's whole process stays within the memory that README.md gives.
+set -eu
+
+allowance=$(sed -n 's/.*twice its arrays plus \([0-9]*\) MB.*/\1/p' README.md)
+folder=$(mktemp -d)
+trap 'rm -rf "$folder"' EXIT
+stet build test/growth/main.stet -o "$folder/growth"
+cd "$folder"
+
+./growth 10 1000000 1300000
+test "$(./growth "${allowance:-0}")" = "300000 patches, and arrays of 4152998 bytes"
+./growth 10 600000 800000
+test "$(./growth "${allowance:-0}")" = "200000 patches, and arrays of 2491865 bytes"
