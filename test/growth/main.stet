@@ -3,6 +3,7 @@
 
 import io
 import othello { Directory, Relay, Settings, Width }
+import random
 import unix { Process }
 
 // This has a snapshot and then the patches, each after its size.
@@ -42,12 +43,22 @@ fn check_peak(relay: Relay, allowance: Int) {
   }
 }
 
-fn follow(allowance: Int) {
+// What the runtime keeps depends on the order in which large blocks are freed. So with a seed above
+// 0, the relay stores its snapshot and catches up from it a random number of times after a rebuild.
+fn follow(allowance: Int, seed: u64) {
   file = io.open(messages)
-  var at = 0
+  var at = 0, rng = random.new(seed)
   var relay = Relay.new(next_message(file, edit at) else panic("there's a snapshot"))
   while at < file.size() {
+    start = at
     relay.apply(next_message(file, edit at) else panic("each patch is whole"))
+    if seed > 0 and at - start > relay.memory_size() {
+      for _ in 0..rng.below(3) {
+        io.save("relay.bin", relay.snapshot(), durable: false)
+        if rng.below(2) == 0 { relay.catch_up(io.read("relay.bin")) }
+      }
+    }
+
     check_peak(relay, allowance)
   }
 
@@ -57,7 +68,8 @@ fn follow(allowance: Int) {
 fn main() {
   match Env.args().filter_map(argument => argument.to_int()) {
     [bits, first_count, last_count] => grow(bits, first_count, last_count)
-    [megabytes] => follow(megabytes * 1_000_000)
-    else => panic("give the bits and two counts of meters, or the relay's allowance in MB")
+    [megabytes, seed] => follow(megabytes * 1_000_000, u64(seed))
+    else =>
+      panic("give the bits and two counts of meters, or the relay's allowance in MB and a seed")
   }
 }
