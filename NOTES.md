@@ -25,6 +25,7 @@ There are none.
 19. The example for restarts never replaces a relay's arrays with a new directory's just because its journal is missing. It tells that from a first start by headquarters' own files.
 20. No run of kills and power cuts stops that example from starting, loses a synced change, or makes its relay need a snapshot. It refuses a damaged record that has a synced one after it.
 21. Short of a chance match of the 32-bit history, a relay that passes `agrees_with` sends every registered meter to its current collector. One that has had every patch always passes, and one at another version, or that got there by other patches, doesn't.
+22. A relay's process needs at most twice its largest arrays plus 16 MB, if it holds one message at a time.
 
 ## Other rules
 - A change flips the smaller of the two groups beside the meter. An addition or a reassignment that leaves every cell as it was still has a patch and a sequence number.

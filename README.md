@@ -74,7 +74,9 @@ fn main() {
 
 A relay only notices a lost patch when a later one arrives. **So from time to time, send `relay.fingerprint()` to headquarters, and check it with `directory.agrees_with`.** If the relay doesn't agree once its patches have had time to arrive, send it a snapshot. Don't just compare versions, which can be equal though the relay is wrong.
 
-The messages' format is at the top of core/wire.stet, and a save's is in core/save_format.stet. They have a checksum but no signature, so use a link that you trust. A relay needs memory for its arrays and for the message that it's applying or making, which is twice the arrays for a rebuild or a snapshot.
+The messages' format is at the top of core/wire.stet, and a save's is in core/save_format.stet. They have a checksum but no signature, so use a link that you trust.
+
+**A relay's process needs at most twice its arrays plus 16 MB,** however small it is and however it grows. Go by the largest that `relay.memory_size()` will reach, which rises by an eighth each time that the directory fills. The second copy is a rebuild or a snapshot, so drop one such message before you read or make the next. The 16 MB is for the process itself and for freed memory that Stet's runtime keeps. Add whatever your own program holds.
 
 A group's patch has the kind `'P'`. Older versions of this package use `'G'`, and each side refuses the other's as `:damaged`. Snapshots and rebuilds are the same in both, so while a relay and headquarters differ, the relay needs a snapshot after each group's patch.
 
@@ -372,3 +374,4 @@ These hold for any meters, collectors, seeds and sizes. A relay's *history* is a
 - Patches average under 44 bytes, and rebuilds are rare and use new seeds. test/millions.stet checks the sizes, and every meter, with 3.6 million of them.
 - A directory starts with the room that `Settings.capacity` asks for, or else with an eighth to spare.
 - A relay holds no more than its arrays and one message, even during a rebuild or while it makes a snapshot. test/memory.stet measures that.
+- A relay's process stays within twice its arrays plus 16 MB. test/growth.sh measures small and growing relays, in a native build on Linux. In thousands of other runs, the most that one needed beyond twice its arrays was 9.6 MB.
