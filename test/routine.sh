@@ -327,6 +327,20 @@ test "it goes back to a backup of its journal, if it keeps the counter" with sce
     expect run_command("") == printed(10, 0)
   })
 }
+
+fn expect_damaged_snapshot(collector: Int) {
+  stderr = "the relay's stored snapshot, relay.bin, is damaged, so it starts from headquarters'\n"
+  expect run_command("") == CommandResult { ..printed(collector, 0), stderr }
+  expect run_command("") == printed(collector + 1, 0)
+}
+
+test "a relay whose stored snapshot is cut short starts from headquarters'" with scenarios {
+  scenarios.run(main, autostart: false, () => {
+    expect run_command("") == printed(8, 2)
+    write_file("relay.bin", bytes_in("relay.bin")[..20])
+    expect_damaged_snapshot(9)
+  })
+}
 END
 stet needs src/main.stet --fix
 stet test --thorough
