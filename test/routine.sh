@@ -341,6 +341,26 @@ test "a relay whose stored snapshot is cut short starts from headquarters'" with
     expect_damaged_snapshot(9)
   })
 }
+
+test "whatever is wrong with a relay's stored snapshot, it says so and carries on" with scenarios {
+  scenarios.run(main, autostart: false, () => {
+    runs = each(1..=3)
+    for n in 0..runs { expect clean_run(n) == 8 + n }
+    var bytes = bytes_in("relay.bin")
+    match each(0..4) {
+      0 => bytes.truncate(each(0..bytes.size))
+      1 => bytes[each(0..bytes.size)] ^= 1
+      2 => bytes.push(0)
+      else => {
+        var directory = Directory.new(Settings { collector_bits: 10, generation: 1 })
+        bytes = directory.add(1, 1).bytes
+      }
+    }
+
+    write_file("relay.bin", bytes)
+    expect_damaged_snapshot(8 + runs)
+  })
+}
 END
 stet needs src/main.stet --fix
 stet test --thorough
