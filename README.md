@@ -251,6 +251,14 @@ fn next_generation() -> u64 {
   generation
 }
 
+fn start_relay(directory: Directory) -> Relay {
+  kept = io.read("relay.bin") catch io.Error { reason: :missing, .. } { directory.snapshot() }
+  Relay.new(kept) catch _ {
+    Log.line("the relay's stored snapshot, relay.bin, is damaged, so it starts from headquarters'")
+    Relay.new(directory.snapshot())
+  }
+}
+
 // This stands in for the link, and for a relay that keeps its own snapshot through a power cut.
 fn send(patch: Patch, edit relay: Relay, directory: Directory) {
   relay.apply(patch.bytes) catch refusal {
@@ -274,11 +282,7 @@ fn check(edit relay: Relay, directory: Directory) {
 fn main() {
   _lock = io.lock("headquarters.lock", 0s)
   var (center, unsent) = start()
-  kept = io.read("relay.bin") catch io.Error { reason: :missing, .. } {
-    center.directory.snapshot()
-  }
-
-  var relay = Relay.new(kept)
+  var relay = start_relay(center.directory)
   for patch in unsent { send(patch, edit relay, center.directory) }
   check(edit relay, center.directory)
 
@@ -316,6 +320,8 @@ Headquarters' files are journal.bin, generation.txt and status.txt. relay.bin is
 **To start afresh on purpose,** stop headquarters, move the journal away, and write the word `afresh` in status.txt. Keep generation.txt, so that the new directory has a higher generation than any relay. The next run makes that directory, and every relay needs its snapshot.
 
 A damaged record with another after it stops the example with `damaged_journal`. **Damage to the last record can't be told from a torn write,** so that record is dropped with no warning, even if it was synced. If there's no status.txt, as with an older version of this example, so are any zeros after it.
+
+If the relay's stored snapshot is damaged, the example says so, starts the relay from headquarters' snapshot, and carries on.
 
 ## Speed
 bench/main.stet measured these on one core of a server, with 10-bit collectors.
