@@ -1,7 +1,7 @@
 # Notes
 
 ## Open questions
-There are none.
+- **Should the restart example open an older journal that ends in several records of zeros?** The older example could leave those after a kill and then a power cut, and it has to start. But damage to synced records, which has to be refused, can look just the same. We drop the zeros only while there's no status.txt, which today's example writes at its first start, and refuse them from then on.
 
 ## Rules that must always hold
 1. After each complete patch, a relay sends every registered meter's readings to its current collector.
@@ -23,7 +23,7 @@ There are none.
 17. An assignment gives no patch, and uses no sequence number, exactly when an up-to-date relay already gives that collector and no rebuild is needed. A new meter that would close a cycle, or that there's no room for, always needs one. Any patch is the very one that adding or reassigning would give. A restore returns a patch for its entry only if it gave one.
 18. An assignment that's unchanged leaves the directory as it was, so the log may have it or leave it out.
 19. The example for restarts never replaces a relay's arrays with a new directory's just because its journal is missing. It tells that from a first start by headquarters' own files.
-20. No run of kills and power cuts stops that example from starting, loses a synced change, or makes its relay need a snapshot. It refuses a damaged record that has a synced one after it.
+20. No run of kills and power cuts stops that example from starting, loses a synced change, or makes its relay need a snapshot. It refuses a damaged record that has a synced one after it, apart from the open question's zeros.
 21. Short of a chance match of the 32-bit history, a relay that passes `agrees_with` sends every registered meter to its current collector. One that has had every patch always passes, and one at another version, or that got there by other patches, doesn't.
 22. A relay's process needs at most twice its largest arrays plus 16 MB, if it holds one message at a time.
 
@@ -37,7 +37,6 @@ There are none.
 - A fingerprint that's cut, lengthened or damaged just doesn't agree.
 - The package stores nothing. The caller keeps the save, the log and the generation.
 - An older example wrote no status.txt. If its first run crashed before it made the journal, that looks like a lost journal, so today's example stops until it's told to start afresh.
-- That older example could also leave several unsynced records as zeros. So while there's no status.txt, zeros at the journal's end are dropped however many there are, though they might be damage.
 - The seeds follow from the generation that `Directory.new` was given, and a restore carries on from the saved ones. So the same calls give the same messages.
 - No directory could have a meter twice, a cycle, more meters than room, room for over 2^30, arrays of the wrong size for its room, a link order that doesn't have each meter once, seeds that aren't the last that it drew, or a bit set after its last cell. A restore doesn't ask whether the saved version and history were ever reached.
 - A log entry's place is counted from 0. An entry that would need a sequence number past 2^64 - 1 is refused like any other bad entry. An assignment that gives no patch needs none.

@@ -120,7 +120,7 @@ A relay is given the handover by `apply`. It refuses it as `:gap` if it has miss
 
 This routine is safe wherever a crash falls:
 1. **Change, log, and only then send.** Have the entry on the disk before you send its patch or tell anyone that the change was made. Log removals too, though they have no patch, and don't log a change that was refused. **Log an assignment by its outcome, and not by whether it has a patch:** only one that's `:unchanged` may be left out. If logging fails, stop and restore.
-2. **After a restore, sync the log that you read, log the new generation, and then send all of the patches in order.** A kill can leave an entry that reads back but isn't on the disk yet. A relay calls those that it has had `:stale` or `:old_generation`.
+2. **After a restore, sync the log that you read, log the new generation, and then send all of the patches in order.** The sync is needed since a kill can leave an entry that reads back but isn't on the disk yet. A relay calls the patches that it has had `:stale` or `:old_generation`.
 3. **Replace the save and empty the log in one step.** A log is only right for its own save, and `restore` can't always tell if it's given another's.
 4. **Save only once the patches so far have been delivered,** or are stored elsewhere. A new save can't give them again, so a relay that still lacks one needs a snapshot.
 
@@ -143,7 +143,9 @@ type Problem = unreadable_counter | damaged_journal
 type MissingJournal {}
 
 MissingJournal is Shown {
-  fn text(self) -> Text { "{journal} is missing, and relays may still be using its directory" }
+  fn text(self) -> Text {
+    "{journal} is missing, and relays may still be using its directory"
+  }
 }
 
 // `end` is where the journal's last whole record ends.
@@ -315,11 +317,11 @@ fn main() {
 ### Lost and damaged files
 Headquarters' files are journal.bin, generation.txt and status.txt. relay.bin is the relay's.
 
-**If the journal is missing, the example stops** and changes nothing, since a new directory would misdirect every meter. Put the journal back. It tells this from a first start by either of its other two files, so **losing all of headquarters' files looks like a first start,** and it then makes a new directory.
+**If the journal is missing, the example stops** and changes nothing, since a new directory would misdirect every meter. It carries on once the journal is put back. Either of the other two files shows that it has run before, so **losing all of headquarters' files looks like a first start,** and it then makes a new directory.
 
 **To start afresh on purpose,** stop headquarters, move the journal away, and write the word `afresh` in status.txt. Keep generation.txt, so that the new directory has a higher generation than any relay. The next run makes that directory, and every relay needs its snapshot.
 
-A damaged record with another after it stops the example with `damaged_journal`. **Damage to the last record can't be told from a torn write,** so that record is dropped with no warning, even if it was synced. If there's no status.txt, as with an older version of this example, so are any zeros after it.
+A damaged record with another after it stops the example with `damaged_journal`. **Damage to the last record can't be told from a torn write,** so that record is dropped with no warning, even if it was synced. An older version of this example had no status.txt, and a crash could leave several of its records as zeros. So while there's no such file, all of the zeros at the journal's end are dropped too.
 
 If the relay's stored snapshot is damaged, the example says so, starts the relay from headquarters' snapshot, and carries on.
 

@@ -1,6 +1,6 @@
 #!/bin/sh
 # Runs the example under "Restarts" in README.md as a program of its own, first with simulated
-# kills, power cuts and disk failures, and then on the real disk.
+# kills, power cuts, disk failures and lost or damaged files, and then on the real disk.
 set -eu
 
 package=$PWD
@@ -44,7 +44,7 @@ fn crashed_run(changes: Step, crash: Crash) -> Int {
   })
 }
 
-// Repeats the test for each point in a run. Returns false for those past its end, which add nothing.
+// Repeats the test for each point in a run. Returns false for those past its end.
 fn crash_at_each_point(crash: Crash) -> Bool {
   changes = each(0..max_changes)
   made = crashed_run(changes, crash)
@@ -251,7 +251,9 @@ test "it starts after two kills at any points and then a power cut" with scenari
     earlier_runs = each(0, 1)
     if earlier_runs == 1 { expect run_command("") == printed(8, 2) }
     if not crash_at_each_point(:kill) or not crash_at_each_point(:kill) { return }
-    for seed in 0..6 { expect 0 <= printed_after_power_cut(seed).0 - 8 - earlier_runs <= 2 }
+    for seed in 0..6 {
+      expect 0 <= printed_after_power_cut(seed).0 - 8 - earlier_runs <= 2
+    }
   })
 }
 
