@@ -5,7 +5,7 @@ set -eu
 allowance=$(sed -n 's/.*twice its arrays plus \([0-9]*\) MB.*/\1/p' README.md | sort -u)
 folder=$(mktemp -d)
 trap 'rm -rf "$folder"' EXIT
-stet build test/growth/main.stet -o "$folder/growth"
+stet build bench/growth.stet -o "$folder/growth"
 cd "$folder"
 
 ./growth 10 1000000 1300000
