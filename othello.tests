@@ -74,11 +74,17 @@ test "a refused addition changes nothing, even when there's no room" {
   expect directory.size() == 1 and directory.lookup(5) == 1
 }
 
+// Returns the next meter that has the same two cells, so that the two edges make a cycle.
+fn twin_of(meter: Meter, layout: cells.Layout) -> Meter {
+  var twin = meter + 1
+  while layout.cells_of(twin) != layout.cells_of(meter) { twin += 1 }
+  twin
+}
+
 test "an addition that would close a cycle rebuilds with new seeds" {
   var directory = Directory.new(settings, [(0, 1)]), relay = Relay.new(directory.snapshot())
   before = directory.cells.layout
-  var twin = u64(1)
-  while before.cells_of(twin) != before.cells_of(0) { twin += 1 }
+  twin = twin_of(0, before)
 
   // With the same collector, the cells are right as they are, but the two could never be parted.
   collector = each(u32(1), 2)
@@ -92,9 +98,8 @@ test "an addition that would close a cycle rebuilds with new seeds" {
 
 test "assigning a meter that would close a cycle rebuilds, though relays have it right" {
   var directory = Directory.new(settings, [(0, 1)]), relay = Relay.new(directory.snapshot())
-  layout = directory.cells.layout
-  var twin = u64(1), other = copy directory
-  while layout.cells_of(twin) != layout.cells_of(0) { twin += 1 }
+  twin = twin_of(0, directory.cells.layout)
+  var other = copy directory
   expect relay.lookup(twin) == 1
 
   added = other.add(twin, 1)
@@ -204,13 +209,11 @@ test "a save that no directory could give is refused, even with a good checksum"
   save = wire.decode_save(bytes) else panic("it's undamaged")
   expect load(wire.encode_save(save)) is not none
 
-  layout = save.image.layout
-  var twin = u64(1), stray = copy save.image.packed
-  while layout.cells_of(twin) != layout.cells_of(0) { twin += 1 }
+  var stray = copy save.image.packed
   stray[stray.size - 1] |= 0x80
   impossible = [
     Save { ..save, meters: [0, 0] },
-    Save { ..save, meters: [0, twin] },
+    Save { ..save, meters: [0, twin_of(0, save.image.layout)] },
     Save { ..save, link_order: [1, 1] },
     Save { ..save, link_order: [0, 2] },
     Save { ..save, capacity: 17 },

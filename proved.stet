@@ -17,7 +17,7 @@ pub type Change =
   | assign(Meter, Collector)
 
 // The relay sends every registered meter's readings to its current collector.
-spec fn agrees(relay: Relay, directory: Directory) -> Bool {
+spec fn gives_right_collectors(relay: Relay, directory: Directory) -> Bool {
   every meter: Meter {
     if directory.lookup(meter) is some(collector) { relay.lookup(meter) == collector }
   }
@@ -74,7 +74,7 @@ pub fn assign_or_reassign(start: Directory, meter: Meter, collector: Collector) 
 // A relay that starts from a snapshot and is given each patch refuses nothing, and then agrees with
 // the directory.
 pub fn follow_changes(edit directory: Directory, changes: [Change]) -> Relay fails Refusal {
-  claim succeeds and agrees(result, directory) and passes_check(result, directory)
+  claim succeeds and gives_right_collectors(result, directory) and passes_check(result, directory)
 
   var relay = Relay.new(directory.snapshot())
   for change in changes {
@@ -91,7 +91,7 @@ pub fn follow_changes(edit directory: Directory, changes: [Change]) -> Relay fai
 // the directory as it was after the last of those, which is returned too.
 pub fn follow_late(take start: Directory, changes: [Change], arrivals: [Size]) -> (Relay, Directory)
     fails Refusal {
-  claim succeeds and agrees(result.0, result.1)
+  claim succeeds and gives_right_collectors(result.0, result.1)
 
   var directory = start, relay = Relay.new(directory.snapshot())
   var stages: List<Directory> = [directory], patches = List<Patch>()
@@ -135,7 +135,9 @@ spec fn are_in_sequence(stages: [Directory], patches: [Patch]) -> Bool {
 pub fn catch_up_and_follow(edit relay: Relay, edit directory: Directory, change: Change)
     fails Refusal {
   claim succeeds == (old relay.version <= old directory.version)
-  claim if succeeds { agrees(relay, directory) and passes_check(relay, directory) }
+  claim if succeeds {
+    gives_right_collectors(relay, directory) and passes_check(relay, directory)
+  }
 
   relay.catch_up(directory.snapshot())
   if make(edit directory, change) is some(patch) { relay.apply(patch.bytes) }
@@ -250,7 +252,8 @@ pub fn crash_and_restore(
 // the log, and then agrees with the restored directory.
 pub fn follow_restore(start: Directory, log: [Entry], generation: u64) -> (Relay, Directory)?
     fails Refusal {
-  claim succeeds and if result is some((relay, directory)) { agrees(relay, directory) }
+  claim succeeds
+    and if result is some((relay, directory)) { gives_right_collectors(relay, directory) }
   claim if succeeds and result is some((relay, directory)) { passes_check(relay, directory) }
 
   var relay = Relay.new(start.snapshot())

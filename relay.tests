@@ -1,24 +1,10 @@
 import codec
 import crc
 import ./othello { Directory, Settings }
+import ./tests/helpers { expect_refusal, resized, small_directory }
 
 fn new_directory(generation: u64 = 7) -> Directory {
   Directory.new(Settings { collector_bits: 8, generation }, [(5, 1), (6, 2)])
-}
-
-fn small_directory(generation: u64 = 200) -> Directory {
-  settings = Settings { collector_bits: 10, generation }
-  Directory.new(settings, [(4_000_000_001, 7), (4_000_000_002, 8)])
-}
-
-fn expect_refusal(edit relay: Relay, patch: [u8], refusal: Refusal) {
-  before = copy relay
-  relay.apply(patch) catch e {
-    expect e == refusal and relay == before
-    return
-  }
-
-  expect false
 }
 
 test "only the next patch is accepted" {
@@ -220,15 +206,6 @@ fn thousand_meters() -> List<(Meter, Collector)> {
 
 fn large_directory() -> Directory {
   Directory.new(Settings { collector_bits: 22, generation: 11 }, thousand_meters())
-}
-
-// Returns each cut of the message, and the message with four more bytes, all with right checksums.
-fn resized(message: [u8]) -> List<List<u8>> {
-  unsealed = message[..message.size - 4]
-  var versions = List.filled_by(unsealed.size, size => copy unsealed[..size])
-  versions.push(unsealed + [0, 0, 0, 0])
-  for edit bytes in versions { bytes.put_le32(crc.crc32c(0, bytes)) }
-  versions
 }
 
 test "each beginning of a long patch is refused, and then the whole of it is accepted" {

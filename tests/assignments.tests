@@ -1,21 +1,7 @@
 // Assigns meters, and checks that there's a patch just when relays need one.
 
-import othello { Assigned, Directory, Entry, Meter, Outcome, Patch, Relay, Settings, Version }
-
-const a: Meter = 4_000_000_001
-const b: Meter = 4_000_000_002
-const c: Meter = 4_000_000_003
-const d: Meter = 4_000_000_013
-
-const settings = Settings { collector_bits: 10, generation: 200 }
-
-// Returns a directory, its first save, and a relay that starts from its snapshot.
-fn start() -> (Directory, List<u8>, Relay) {
-  directory = Directory.new(settings, [(a, 7), (b, 8)])
-  relay = Relay.new(directory.snapshot())
-  expect relay.lookup(c) == 0 and relay.lookup(d) == 7
-  (directory, directory.save(), relay)
-}
+import othello { Assigned, Directory, Entry, Outcome, Patch, Relay, Version }
+import ./helpers { a, b, c, d, small_directory, start }
 
 fn without_patch(outcome: Outcome) -> Assigned { Assigned { outcome, patch: none } }
 
@@ -23,6 +9,12 @@ fn expect_patch(assigned: Assigned, outcome: Outcome, sequence: u64) -> Patch {
   patch = assigned.patch else panic("there's a patch")
   expect assigned.outcome == outcome and patch.version == Version { generation: 200, sequence }
   patch
+}
+
+// The tests below rely on these answers.
+test "before they're registered, a relay happens to send c to 0 and d to 7" {
+  (_, _, relay) = start()
+  expect relay.lookup(c) == 0 and relay.lookup(d) == 7
 }
 
 test "assigning a meter to the collector that it has changes nothing" {
@@ -74,7 +66,7 @@ test "a refused assignment changes nothing" {
 }
 
 test "a new meter that there's no room for rebuilds, though relays have it right" {
-  var directory = Directory.new(Settings { ..settings, capacity: 2 }, [(a, 7), (b, 8)])
+  var directory = small_directory(capacity: 2)
   var relay = Relay.new(directory.snapshot())
   expect directory.assign(a, 7) == without_patch(:unchanged)
 

@@ -1,26 +1,19 @@
 // Checks whether a relay agrees with the directory, as after headquarters goes back to a backup.
 
-import othello { Directory, Meter, Patch, Relay, Settings, Version }
+import othello { Directory, Patch, Relay, Version }
 import random
+import ./helpers { a, b, d, start }
 
-const a: Meter = 4_000_000_001
-const b: Meter = 4_000_000_002
-const d: Meter = 4_000_000_013
-
-// Returns a directory, its first save, and a relay that starts from its snapshot.
-fn start() -> (Directory, List<u8>, Relay) {
-  directory = Directory.new(Settings { collector_bits: 10, generation: 200 }, [(a, 7), (b, 8)])
-  (directory, directory.save(), Relay.new(directory.snapshot()))
+fn passes_check(relay: Relay, directory: Directory) -> Bool {
+  directory.agrees_with(relay.fingerprint())
 }
-
-fn agrees(relay: Relay, directory: Directory) -> Bool { directory.agrees_with(relay.fingerprint()) }
 
 test "after a backup reuses a generation, a relay at the same version doesn't agree" {
   var (_, save, relay) = start()
   var first = Directory.restore(save, [], 201)
   relay.apply(first.patches[0].bytes)
   relay.apply(first.directory.reassign(a, 512).bytes)
-  expect agrees(relay, first.directory)
+  expect passes_check(relay, first.directory)
 
   var second = Directory.restore(save, [], 201)
   expect relay.apply(second.patches[0].bytes) fails :stale
@@ -29,22 +22,22 @@ test "after a backup reuses a generation, a relay at the same version doesn't ag
   expect second.directory.version == relay.version
   expect relay.lookup_all([a, b]) == [512, 8]
   expect second.directory.lookup(a) == 7 and second.directory.lookup(b) == 9
-  expect not agrees(relay, second.directory)
+  expect not passes_check(relay, second.directory)
 
   relay.catch_up(second.directory.snapshot())
-  expect relay.lookup_all([a, b]) == [7, 9] and agrees(relay, second.directory)
+  expect relay.lookup_all([a, b]) == [7, 9] and passes_check(relay, second.directory)
 }
 
 test "a relay agrees whenever it has had every patch" {
   var (directory, _, relay) = start()
   expect directory.assign(d, 7).patch is none
   directory.remove(b)
-  expect agrees(relay, directory)
+  expect passes_check(relay, directory)
 
   moved = directory.reassign(a, 512)
-  expect not agrees(relay, directory)
+  expect not passes_check(relay, directory)
   relay.apply(moved.bytes)
-  expect agrees(relay, directory) and agrees(Relay.new(relay.snapshot()), directory)
+  expect passes_check(relay, directory) and passes_check(Relay.new(relay.snapshot()), directory)
 }
 
 test "a fingerprint has a snapshot's version and history, and a damaged one doesn't agree" {
@@ -106,8 +99,8 @@ test "however backups fork a directory, a relay agrees just if it had the same p
 
   for center in stages {
     for other in stages {
-      expect agrees(other.relay, center.directory) == (other.patches == center.patches)
-      if not agrees(other.relay, center.directory) { continue }
+      expect passes_check(other.relay, center.directory) == (other.patches == center.patches)
+      if not passes_check(other.relay, center.directory) { continue }
       for n in 0..meter_count {
         collector = center.directory.lookup(a + u64(n)) else continue
         expect other.relay.lookup(a + u64(n)) == collector

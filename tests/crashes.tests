@@ -1,9 +1,9 @@
 // Runs headquarters through random changes, saves and crashes, with whole logs and with damaged
 // ones.
 
-import crc
 import othello { Collector, Directory, Entry, Meter, Patch, Relay, Settings }
 import random
+import ./helpers { sealed, unsealed }
 
 // With this few, the arrays are crowded, and steps often name the same meter.
 const meter_count = 60
@@ -102,7 +102,7 @@ fn Headquarters.act(edit self, edit rng: random.Rng) {
   }
 }
 
-fn agrees(relay: Relay, directory: Directory) -> Bool {
+fn gives_right_collectors(relay: Relay, directory: Directory) -> Bool {
   List.filled_by(meter_count, n => u64(n)).all(meter => {
     directory.lookup(meter) is none or directory.lookup(meter) == relay.lookup(meter)
   })
@@ -142,7 +142,7 @@ test "whatever the log has lost, a relay that accepts the handover has the right
       }
 
       if relay.version == restored.directory.version {
-        expect agrees(relay, restored.directory)
+        expect gives_right_collectors(relay, restored.directory)
         accepted += 1
       } else {
         diverged += 1
@@ -159,12 +159,11 @@ test "an altered save with a good checksum is refused, or gives a directory that
 ) {
   var rng = random.new(seed), center = Headquarters.new(0)
   for _ in 0..40 { center.change(edit rng) }
-  var save = center.directory.save()
-  end = save.size - 4
-  for (at, bits) in edits.first_items(3) { save[Int(at) % end] ^= bits }
-  save.store_le32(end, crc.crc32c(0, save[..end]))
+  save = center.directory.save()
+  var content = copy unsealed(save)
+  for (at, bits) in edits.first_items(3) { content[Int(at) % content.size] ^= bits }
 
-  restored = Directory.restore(save, [], u64.max_value() - 1) catch error {
+  restored = Directory.restore(sealed(content), [], u64.max_value() - 1) catch error {
     expect error is :damaged | :generation_too_low
     return
   }
@@ -177,5 +176,5 @@ test "an altered save with a good checksum is refused, or gives a directory that
 
   center.take_save()
   for _ in 0..40 { center.change(edit rng) }
-  expect agrees(center.relays[center.sent.size], center.directory)
+  expect gives_right_collectors(center.relays[center.sent.size], center.directory)
 }

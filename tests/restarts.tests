@@ -1,29 +1,9 @@
 // Saves and restores a directory, and has relays follow it.
 
-import crc
-import othello { Directory, Entry, Meter, Patch, Refusal, Relay, Settings, Version }
-
-const a: Meter = 4_000_000_001
-const b: Meter = 4_000_000_002
-const c: Meter = 4_000_000_003
-
-// Returns a directory, its first save, and a relay that starts from its snapshot.
-fn start() -> (Directory, List<u8>, Relay) {
-  directory = Directory.new(Settings { collector_bits: 10, generation: 200 }, [(a, 7), (b, 8)])
-  (directory, directory.save(), Relay.new(directory.snapshot()))
-}
+import othello { Directory, Entry, Patch, Relay, Settings, Version }
+import ./helpers { a, b, c, expect_refusal, resized, start }
 
 fn version(generation: u64, sequence: u64) -> Version { Version { generation, sequence } }
-
-fn expect_refusal(edit relay: Relay, patch: [u8], refusal: Refusal) {
-  before = relay.snapshot()
-  relay.apply(patch) catch e {
-    expect e == refusal and relay.snapshot() == before
-    return
-  }
-
-  expect false
-}
 
 test "a planned restart needs only the handover" {
   var (directory, _, relay) = start()
@@ -91,19 +71,9 @@ test "a save that's cut, lengthened or has a flipped bit is refused, and so is a
   expect Directory.restore(directory.snapshot(), [], generation) fails :damaged
 }
 
-fn sealed(take bytes: List<u8>) -> List<u8> { bytes + crc.crc32c(0, bytes).le_bytes() }
-
 test "a save of the wrong length is refused, even with a good checksum" {
   (_, save, _) = start()
-  unsealed = save[..save.size - 4]
-  expect sealed(unsealed) == save
-  for size in 0..unsealed.size {
-    expect Directory.restore(sealed(unsealed[..size]), [], 201) fails :damaged
-  }
-
-  for extra in 1..=24 {
-    expect Directory.restore(sealed(unsealed + List.filled(extra, u8(0))), [], 201) fails :damaged
-  }
+  for bytes in resized(save) { expect Directory.restore(bytes, [], 201) fails :damaged }
 }
 
 test "a relay refuses a save as damaged" {
