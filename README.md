@@ -126,193 +126,7 @@ This routine is safe wherever a crash falls:
 
 A relay can store its own snapshot from time to time. After a power cut, it starts from that, and needs only the patches since.
 
-```stet
-import crc
-import io
-import utility/othello { Directory, Entry, Patch, Relay, Settings }
-
-// The journal has a save's size, that save, and then a record for each entry of its log.
-const journal: Path = "journal.bin"
-const record_size = 17
-const counter: Path = "generation.txt"
-
-// This says "afresh" while a new directory may be made, and "started" before any relay is given it.
-const status_file: Path = "status.txt"
-
-type Problem = unreadable_counter | damaged_journal
-type MissingJournal {}
-
-MissingJournal is Shown {
-  fn text(self) -> Text {
-    "{journal} is missing, and relays may still be using its directory"
-  }
-}
-
-// `end` is where the journal's last whole record ends.
-type Headquarters { directory: Directory, log_size: Size = 0, end: Size = 0 }
-
-// Returns headquarters, and the patches that have to be sent before any others.
-fn start() -> (Headquarters, List<Patch>) {
-  status = io.read_text(status_file) catch io.Error { reason: :missing, .. } { "" }
-  bytes = io.read(journal) catch io.Error { reason: :missing, .. } {
-    is_first_start = status == "" and not io.exists(counter)
-    if not is_first_start and status.trim() != "afresh" { fail MissingJournal {} }
-    return (start_afresh(), [])
-  }
-
-  save_size = bytes.le64(0) else fail Problem.damaged_journal
-  if save_size > bytes.size - 8 { fail Problem.damaged_journal }
-  save = bytes[8..8 + Int(save_size)]
-  var log = List<Entry>(), end = 8 + save.size
-  while bytes.slice(end, end + record_size) is some(record) and entry_in(record) is some(entry) {
-    log.push(entry)
-    end += record_size
-  }
-
-  // A crash can only tear the last record, whose patch was never sent. An older version of this
-  // example, which had no status, could leave zeros after that too.
-  if bytes.size - end > record_size {
-    has_older_zeros = status == "" and bytes[end + record_size..].all(byte => byte == 0)
-    if not has_older_zeros { fail Problem.damaged_journal }
-  }
-
-  generation = next_generation()
-  restored = Directory.restore(save, log, generation)
-
-  // A run that was killed may have left its last record unsynced, and there must never be two such.
-  io.sync(journal)
-  var center = Headquarters { directory: restored.directory, log_size: log.size, end }
-  center.log(:restore(generation))
-  io.save(status_file, "started\n")
-  (center, restored.patches)
-}
-
-fn start_afresh() -> Headquarters {
-  // Without this, a crash would leave a counter and no journal, as if the journal had been lost.
-  io.save(status_file, "afresh\n")
-  settings = Settings { collector_bits: 10, generation: next_generation() }
-  var center = Headquarters { directory: Directory.new(settings, [(4_000_000_001, 7)]) }
-  center.save()
-  io.save(status_file, "started\n")
-  center
-}
-
-// Replaces the save and empties the log, in one step.
-fn Headquarters.save(edit self) {
-  save = @directory.save()
-  io.save_private(journal, concat([u64(save.size).le_bytes(), save]))
-  (@log_size, @end) = (0, 8 + save.size)
-}
-
-// The entry is on the disk when this returns. If it fails, stop, and start again.
-fn Headquarters.log(edit self, entry: Entry) {
-  if not io.exists(journal) { fail MissingJournal {} }  // Opening it would make an empty one.
-  var file = io.open_appender(journal)
-  file.cut_to(@end)
-  file.add(record_of(entry))
-  file.sync()
-  (@log_size, @end) = (@log_size + 1, file.size)
-}
-
-fn record_of(entry: Entry) -> List<u8> {
-  (kind, number, collector): (u8, u64, u32) = match entry {
-    :add(meter, collector) => ('A', meter, collector)
-    :reassign(meter, collector) => ('M', meter, collector)
-    :assign(meter, collector) => ('S', meter, collector)
-    :remove(meter) => ('X', meter, 0)
-    :restore(generation) => ('G', generation, 0)
-  }
-
-  fields = concat([[kind], number.le_bytes(), collector.le_bytes()])
-  concat([fields, crc.crc32c(0, fields).le_bytes()])
-}
-
-fn entry_in(record: [u8]) -> Entry? {
-  if record.le32(13) != crc.crc32c(0, record[..13]) { return none }
-  match record[0] {
-    'A' => :add(record.load_le64(1), record.load_le32(9))
-    'M' => :reassign(record.load_le64(1), record.load_le32(9))
-    'S' => :assign(record.load_le64(1), record.load_le32(9))
-    'X' => :remove(record.load_le64(1))
-    'G' => :restore(record.load_le64(1))
-    else => none
-  }
-}
-
-fn next_generation() -> u64 {
-  var generation = u64(1)
-  io.update(counter, saved => {
-    if saved is some(digits) {
-      last = digits.trim().to_u64() else fail Problem.unreadable_counter
-      generation = last + 1
-    }
-
-    concat(["{generation}\n"])
-  })
-
-  generation
-}
-
-fn start_relay(directory: Directory) -> Relay {
-  kept = io.read("relay.bin") catch io.Error { reason: :missing, .. } { directory.snapshot() }
-  Relay.new(kept) catch _ {
-    Log.line("the relay's stored snapshot, relay.bin, is damaged, so it starts from headquarters'")
-    Relay.new(directory.snapshot())
-  }
-}
-
-// This stands in for the link, and for a relay that keeps its own snapshot through a power cut.
-fn send(patch: Patch, edit relay: Relay, directory: Directory) {
-  relay.apply(patch.bytes) catch refusal {
-    // After a restore, a relay has had some of the patches before.
-    if refusal is :stale | :old_generation and relay.version <= directory.version { return }
-    Log.line("a relay needs a snapshot: {refusal}")
-    relay.catch_up(directory.snapshot())
-  }
-
-  io.save("relay.bin", relay.snapshot())
-}
-
-// After headquarters goes back to a backup, a relay can take every patch for a repeat and be wrong.
-fn check(edit relay: Relay, directory: Directory) {
-  if directory.agrees_with(relay.fingerprint()) { return }
-  Log.line("a relay needs a snapshot: it doesn't agree with the directory")
-  relay.catch_up(directory.snapshot())
-  io.save("relay.bin", relay.snapshot())
-}
-
-fn main() {
-  _lock = io.lock("headquarters.lock", 0s)
-  var (center, unsent) = start()
-  var relay = start_relay(center.directory)
-  for patch in unsent { send(patch, edit relay, center.directory) }
-  check(edit relay, center.directory)
-
-  // Change, log, and only then send. Each run moves the meter on to the next collector.
-  meter = u64(4_000_000_001)
-  collector = ((center.directory.lookup(meter) else panic("it's never removed")) + 1) % 1024
-  patch = center.directory.reassign(meter, collector)
-  center.log(:reassign(meter, collector))
-  send(patch, edit relay, center.directory)
-
-  // This stands in for a night's list. Relays happen to have its second meter right already.
-  var changes = 0
-  for (listed, owner) in [(u64(4_000_000_002), u32(8)), (4_000_000_003, 0)] {
-    assigned = center.directory.assign(listed, owner)
-    if assigned.outcome is :unchanged { continue }  // Logging this would do no harm.
-
-    // A meter that was registered with no patch still has to be logged, or a crash would lose it.
-    center.log(:assign(listed, owner))
-    if assigned.patch is some(needed) { send(needed, edit relay, center.directory) }
-    changes += 1
-  }
-
-  // Every patch has been delivered, so it's safe to save. A real log can be far longer.
-  if center.log_size >= 4 { center.save() }
-  Console.print("{relay.lookup(meter)}")  // 8, and then 9, 10 and so on
-  Console.print("{changes} changes in the list")  // 2, and then always 0
-}
-```
+examples/restarts/main.stet is a whole program that follows this routine.
 
 ### Lost and damaged files
 Headquarters' files are journal.bin, generation.txt and status.txt. relay.bin is the relay's.

@@ -1,6 +1,6 @@
 #!/bin/sh
-# Runs the example under "Restarts" in README.md as a program of its own, first with simulated
-# kills, power cuts, disk failures and lost or damaged files, and then on the real disk.
+# Copies examples/restarts into a program of its own, as a user would. Runs its tests there, and
+# then runs it on the real disk.
 set -eu
 
 package=$PWD
@@ -10,360 +10,9 @@ trap 'rm -rf "$program"' EXIT
 stet new "$program" tool empty
 cd "$program"
 stet add "$package" utility/othello
-awk '/^```/ { fences += 1; next } fences == 3' "$package/README.md" > src/main.stet
-cat > src/main.tests <<'END'
-import codec
-import server/scenarios {
-  CommandResult, main_host, read_file_bytes, remove_file, run_command, write_file,
-}
-
-// A run makes fewer changes to the disk than this, counting its syncs, unless many crashes have
-// left it patches to send.
-const max_changes = 60
-
-type Step = Int where 0 <= it < max_changes
-
-// A power cut's seed chooses what's lost of all that wasn't synced, and 0 loses everything.
-type Crash = kill | power_cut(u8)
-
-// Leaves the disk as it would be if a run crashed after that many changes to it. Returns how many
-// the whole run would have made.
-fn crashed_run(changes: Step, crash: Crash) -> Int {
-  before = main_host().edit_disk(disk => {
-    disk.snapshot_at = changes
-    disk.changes_tried
-  })
-
-  run = run_command("")
-  expect run.exit_code == 0 and run.stderr == ""
-  main_host().edit_disk(disk => {
-    made = disk.changes_tried - before
-    disk = disk.at_snapshot()
-    if crash is :power_cut(seed) { disk.restart(Int(seed)) }
-    made
-  })
-}
-
-// Repeats the test for each point in a run. Returns false for those past its end.
-fn crash_at_each_point(crash: Crash) -> Bool {
-  changes = each(0..max_changes)
-  made = crashed_run(changes, crash)
-  expect made < max_changes
-  changes <= made
-}
-
-fn bytes_in(path: Str) -> List<u8> { read_file_bytes(path) else panic("{path} is there") }
-
-fn take_away(path: Str) -> List<u8> {
-  bytes = bytes_in(path)
-  remove_file(path)
-  bytes
-}
-
-fn printed(collector: Int, changes: Int) -> CommandResult {
-  CommandResult { stdout: "{collector}\n{changes} changes in the list\n" }
-}
-
-// Returns the collector that a run printed. Once a run has finished, the list has no more changes.
-fn clean_run(finished_runs: Int) -> Int {
-  run = run_command("")
-  expect run.exit_code == 0 and run.stderr == ""
-  [collector, changes] = run.stdout.lines() else panic("it prints two lines")
-  if finished_runs > 0 { expect changes == "0 changes in the list" }
-  collector.to_int() else panic("it prints a number")
-}
-
-test "wherever a crash falls, no change is lost and the relay needs no snapshot" with scenarios {
-  earlier_runs = each(0..=3)
-  scenarios.run(main, autostart: false, () => {
-    for n in 0..earlier_runs { expect clean_run(n) == 8 + n }
-    var finished = 0
-    simulate(
-      () => for _ in 0..2 {
-        run = run_command("")
-        expect not run.stderr.contains("needs a snapshot")
-        finished += Int(run.exit_code == 0)
-      }
-    )
-
-    expect finished <= clean_run(earlier_runs + finished) - 8 - earlier_runs <= 2
-    _ = clean_run(earlier_runs + finished + 1)
-  })
-}
-
-fn expect_missing_journal() {
-  relay = read_file_bytes("relay.bin")
-  run = run_command("")
-  expect run.exit_code == 1 and run.stdout == "" and run.stderr.contains("journal.bin is missing")
-  expect read_file_bytes("journal.bin") is none and read_file_bytes("relay.bin") == relay
-}
-
-test "a missing journal stops it until the journal is put back" with scenarios {
-  scenarios.run(main, autostart: false, () => {
-    for n in 0..3 { expect clean_run(n) == 8 + n }
-    journal_bytes = take_away("journal.bin")
-    for _ in 0..2 { expect_missing_journal() }
-    relay = take_away("relay.bin")
-    expect_missing_journal()
-
-    write_file("journal.bin", journal_bytes)
-    write_file("relay.bin", relay)
-    expect run_command("") == printed(11, 0)
-  })
-}
-
-test "once a relay has had anything, no loss of files passes for a first start" with scenarios {
-  scenarios.run(main, autostart: false, () => {
-    for _ in 0..each(1, 2) {
-      if not crash_at_each_point(:kill) { return }
-    }
-
-    if read_file_bytes("relay.bin") is none { return }
-
-    // Any one of headquarters' other files has to be enough.
-    files = main_host().edit_disk(disk => disk.files.keys())
-    others = files.filter(name => name.ends_with(".txt"))
-    kept = others[each(0..others.size)]
-    for name in files {
-      if name != kept and name != "relay.bin" { remove_file(name) }
-    }
-
-    if each(false, true) { remove_file("relay.bin") }
-    expect_missing_journal()
-  })
-}
-
-test "after a crash anywhere in the first run, the next one succeeds" with scenarios {
-  scenarios.run(main, autostart: false, () => {
-    _ = crash_at_each_point(each(:kill, :power_cut(0), :power_cut(1), :power_cut(2)))
-
-    // The move is the first record, and comes after 132 bytes.
-    has_move = read_file_bytes("journal.bin")?.get(132) == 'M'
-    expect clean_run(0) == if has_move { 9 } else { 8 }
-  })
-}
-
-test "logging doesn't make a new journal if the old one has been moved away" with scenarios {
-  scenarios.run(main, autostart: false, () => main_host().run_function(() => {
-    var (center, _) = start()
-    io.remove(journal)
-    expect center.log(:remove(4_000_000_001)) fails MissingJournal {}
-    expect not io.exists(journal)
-  }))
-}
-
-test "it starts afresh when it's told to, and only once" with scenarios {
-  scenarios.run(main, autostart: false, () => {
-    for n in 0..3 { expect clean_run(n) == 8 + n }
-    remove_file("journal.bin")
-    write_file("status.txt", "afresh\n")
-    run = run_command("")
-    expect run.exit_code == 0 and run.stdout == printed(8, 2).stdout
-    expect run_command("") == printed(9, 0)
-
-    remove_file("journal.bin")
-    expect_missing_journal()
-  })
-}
-
-// These are the files that the example left after one run, before it had a status.
-fn write_older_files() {
-  write_hex("journal.bin", [
-    "7c0000000000000044010000000000000000000000000000004a1e1fbb01000000110000002bf894fe72f36e3c0a",
-    "14000000c15c0289ec2d0a9167ec8e65a18debbe0000000000000000c00100000000000000000000000000000000",
-    "00000000000000000000000000000000000000000000000001286bee00000000000000003cd65c8e4d01286bee00",
-    "000000080000005e9b1e3b5302286bee0000000008000000cade0a4a5303286bee00000000000000001c693f8d",
-  ])
-  write_hex("relay.bin", [
-    "53010000000000000002000000000000002933ac350a14000000c15c0289ec2d0a9167ec8e65a18debbe00000000",
-    "00000000000200000000000020000000000000000000000000000000000000000000000000000000000000000000",
-    "fd7f9724",
-  ])
-  write_file("generation.txt", "1\n")
-}
-
-fn write_hex(path: Str, lines: [Str]) {
-  write_file(path, codec.from_hex(lines.join("")) else panic("it's hex"))
-}
-
-test "an older example's files still open, and their journal is missed too" with scenarios {
-  scenarios.run(main, autostart: false, () => {
-    write_older_files()
-    journal_bytes = take_away("journal.bin")
-    expect_missing_journal()
-    write_file("journal.bin", journal_bytes)
-    expect run_command("") == printed(9, 0)
-  })
-}
-
-test "an older example's journal opens after a kill and then a power cut" with scenarios {
-  scenarios.run(main, autostart: false, () => {
-    write_older_files()
-    write_file("generation.txt", "3\n")
-    write_file("journal.bin", bytes_in("journal.bin") + List.filled(each(34, 51), u8(0)))
-    _ = crash_at_each_point(each(:kill, :power_cut(0), :power_cut(4)))
-    expect clean_run(1) is 9 | 10
-  })
-}
-
-// Crashes a run when it has written its restore to the journal, and hasn't yet synced that.
-fn crash_while_logging_restore(crash: Crash) {
-  size = bytes_in("journal.bin").size
-  for changes in 0..max_changes {
-    before = main_host().edit_disk(disk => disk.at_snapshot())
-    _ = crashed_run(changes, :kill)
-    if bytes_in("journal.bin").size > size {
-      if crash is :power_cut(seed) { main_host().edit_disk(disk => disk.restart(Int(seed))) }
-      return
-    }
-
-    main_host().edit_disk(disk => { disk = before.at_snapshot() })
-  }
-
-  panic("the run logs its restore")
-}
-
-test "it starts after a kill and then a power cut" with scenarios {
-  scenarios.run(main, autostart: false, () => {
-    expect run_command("") == printed(8, 2)
-    crash_while_logging_restore(:kill)
-    crash_while_logging_restore(:power_cut(u8(each(0..30))))
-    expect run_command("") == printed(9, 0)
-  })
-}
-
-// Returns what a run would print after a power cut, and leaves the disk as it was.
-fn printed_after_power_cut(seed: Int) -> (Int, Int) {
-  before = main_host().edit_disk(disk => disk.at_snapshot())
-  main_host().edit_disk(disk => disk.restart(seed))
-  run = run_command("")
-  expect run.exit_code == 0 and run.stderr == ""
-  main_host().edit_disk(disk => { disk = before.at_snapshot() })
-  [collector, changes, ..] = run.stdout.words().filter_map(word => word.to_int()) else {
-    panic("it prints two numbers")
-  }
-
-  (collector, changes)
-}
-
-test "it starts after two kills at any points and then a power cut" with scenarios {
-  scenarios.run(main, autostart: false, () => {
-    earlier_runs = each(0, 1)
-    if earlier_runs == 1 { expect run_command("") == printed(8, 2) }
-    if not crash_at_each_point(:kill) or not crash_at_each_point(:kill) { return }
-    for seed in 0..6 {
-      expect 0 <= printed_after_power_cut(seed).0 - 8 - earlier_runs <= 2
-    }
-  })
-}
-
-test "no run of crashes stops it, loses a synced change or needs a snapshot" (
-  crashes: [(Step, Crash); 12],
-) with scenarios {
-  scenarios.run(main, autostart: false, () => {
-    var synced = printed_after_power_cut(0)
-    for (changes, crash) in crashes {
-      _ = crashed_run(changes, crash)
-      for seed in reverse 0..6 {
-        (collector, unassigned) = printed_after_power_cut(seed)
-        expect collector >= synced.0 and unassigned <= synced.1
-        if seed == 0 { synced = (collector, unassigned) }
-      }
-    }
-  })
-}
-
-// The first run leaves three records, which begin at these bytes.
-const records = [132, 149, 166]
-
-fn expect_damaged_journal(damaged: [u8]) {
-  write_file("journal.bin", damaged)
-  expect run_command("") == CommandResult { exit_code: 1, stderr: "error: damaged_journal\n" }
-  expect bytes_in("journal.bin") == damaged
-}
-
-test "a flipped bit is refused in any record but the last, which is dropped" with scenarios {
-  scenarios.run(main, autostart: false, () => {
-    expect run_command("") == printed(8, 2)
-    var bytes = bytes_in("journal.bin")
-    expect bytes.size == 183
-    at = each(records[0]..bytes.size)
-    bytes[at] ^= u8(1) << (at % 8)
-    if at < records[2] {
-      expect_damaged_journal(bytes)
-    } else {
-      write_file("journal.bin", bytes)
-      expect run_command("") == printed(9, 1)
-    }
-  })
-}
-
-test "synced records that have turned to zeros aren't taken for a torn write" with scenarios {
-  scenarios.run(main, autostart: false, () => {
-    expect run_command("") == printed(8, 2)
-    var bytes = bytes_in("journal.bin")
-    for at in each(records[0]..records[2])..bytes.size { bytes[at] = 0 }
-    expect_damaged_journal(bytes)
-  })
-}
-
-test "a relay that reached headquarters' version by other patches gets a snapshot" with scenarios {
-  scenarios.run(main, autostart: false, () => {
-    expect run_command("") == printed(8, 2)
-    other = Directory.new(Settings { collector_bits: 10, generation: 2 }, [(4_000_000_001, 512)])
-    write_file("relay.bin", other.snapshot())
-    stderr = "a relay needs a snapshot: it doesn't agree with the directory\n"
-    expect run_command("") == CommandResult { ..printed(9, 0), stderr }
-    expect run_command("") == printed(10, 0)
-  })
-}
-
-test "it goes back to a backup of its journal, if it keeps the counter" with scenarios {
-  scenarios.run(main, autostart: false, () => {
-    expect run_command("") == printed(8, 2)
-    backup = bytes_in("journal.bin")
-    for n in 0..each(1..=3) { expect run_command("") == printed(9 + n, 0) }
-    write_file("journal.bin", backup)
-    run = run_command("")
-    expect run.stdout == printed(9, 0).stdout and run.stderr.contains("a relay needs a snapshot")
-    expect run_command("") == printed(10, 0)
-  })
-}
-
-fn expect_damaged_snapshot(collector: Int) {
-  stderr = "the relay's stored snapshot, relay.bin, is damaged, so it starts from headquarters'\n"
-  expect run_command("") == CommandResult { ..printed(collector, 0), stderr }
-  expect run_command("") == printed(collector + 1, 0)
-}
-
-test "a relay whose stored snapshot is cut short starts from headquarters'" with scenarios {
-  scenarios.run(main, autostart: false, () => {
-    expect run_command("") == printed(8, 2)
-    write_file("relay.bin", bytes_in("relay.bin")[..20])
-    expect_damaged_snapshot(9)
-  })
-}
-
-test "whatever is wrong with a relay's stored snapshot, it says so and carries on" with scenarios {
-  scenarios.run(main, autostart: false, () => {
-    runs = each(1..=3)
-    for n in 0..runs { expect clean_run(n) == 8 + n }
-    var bytes = bytes_in("relay.bin")
-    match each(0..4) {
-      0 => bytes.truncate(each(0..bytes.size))
-      1 => bytes[each(0..bytes.size)] ^= 1
-      2 => bytes.push(0)
-      else => {
-        var directory = Directory.new(Settings { collector_bits: 10, generation: 1 })
-        bytes = directory.add(1, 1).bytes
-      }
-    }
-
-    write_file("relay.bin", bytes)
-    expect_damaged_snapshot(8 + runs)
-  })
-}
-END
+example=$package/examples/restarts
+sed 's|^import othello |import utility/othello |' "$example/main.stet" > src/main.stet
+cp "$example/main.tests" src/
 stet needs src/main.stet --fix
 stet test --thorough
 
