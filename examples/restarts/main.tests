@@ -52,19 +52,32 @@ fn printed(collector: Int, changes: Int) -> CommandResult {
   CommandResult { stdout: "{collector}\n{changes} changes in the list\n" }
 }
 
-// Returns the collector that a run printed. Once a run has finished, the list has no more changes.
-fn clean_run(finished_runs: Int) -> Int {
+// What a run prints: the meter's collector, and how many of the list's meters it had to change.
+data Report { collector: Int, changes: Int }
+
+// The run has to succeed, and print its report and nothing else.
+fn clean_run() -> Report {
   run = run_command("")
   expect run.exit_code == 0 and run.stderr == ""
-  [collector, changes] = run.stdout.lines() else panic("it prints two lines")
-  if finished_runs > 0 { expect changes == "0 changes in the list" }
-  collector.to_int() else panic("it prints a number")
+  [collector, changes] = run.stdout.words().filter_map(word => word.to_int()) else {
+    panic("it prints two numbers")
+  }
+
+  expect run == printed(collector, changes)
+  Report { collector, changes }
+}
+
+// Returns the collector that a clean run prints. Once a run has finished, the list has no changes.
+fn next_collector(finished_runs: Int) -> Int {
+  report = clean_run()
+  if finished_runs > 0 { expect report.changes == 0 }
+  report.collector
 }
 
 test "wherever a crash falls, no change is lost and the relay needs no snapshot" with scenarios {
   earlier_runs = each(0..=3)
   scenarios.run(main, autostart: false, () => {
-    for n in 0..earlier_runs { expect clean_run(n) == 8 + n }
+    for n in 0..earlier_runs { expect next_collector(n) == 8 + n }
     var finished = 0
     simulate(
       () => for _ in 0..2 {
@@ -74,8 +87,8 @@ test "wherever a crash falls, no change is lost and the relay needs no snapshot"
       }
     )
 
-    expect finished <= clean_run(earlier_runs + finished) - 8 - earlier_runs <= 2
-    _ = clean_run(earlier_runs + finished + 1)
+    expect finished <= next_collector(earlier_runs + finished) - 8 - earlier_runs <= 2
+    _ = next_collector(earlier_runs + finished + 1)
   })
 }
 
@@ -88,7 +101,7 @@ fn expect_missing_journal() {
 
 test "a missing journal stops it until the journal is put back" with scenarios {
   scenarios.run(main, autostart: false, () => {
-    for n in 0..3 { expect clean_run(n) == 8 + n }
+    for n in 0..3 { expect next_collector(n) == 8 + n }
     journal_bytes = take_away("journal.bin")
     for _ in 0..2 { expect_missing_journal() }
     relay = take_away("relay.bin")
@@ -127,7 +140,7 @@ test "after a crash anywhere in the first run, the next one succeeds" with scena
 
     // The move is the first record, and comes after 132 bytes.
     has_move = read_file_bytes("journal.bin")?.get(132) == 'M'
-    expect clean_run(0) == if has_move { 9 } else { 8 }
+    expect next_collector(0) == if has_move { 9 } else { 8 }
   })
 }
 
@@ -142,7 +155,7 @@ test "logging doesn't make a new journal if the old one has been moved away" wit
 
 test "it starts afresh when it's told to, and only once" with scenarios {
   scenarios.run(main, autostart: false, () => {
-    for n in 0..3 { expect clean_run(n) == 8 + n }
+    for n in 0..3 { expect next_collector(n) == 8 + n }
     remove_file("journal.bin")
     write_file("status.txt", "afresh\n")
     run = run_command("")
@@ -190,7 +203,7 @@ test "an older example's journal opens after a kill and then a power cut" with s
     write_file("generation.txt", "3\n")
     write_file("journal.bin", bytes_in("journal.bin") + List.filled(each(34, 51), u8(0)))
     _ = crash_at_each_point(each(:kill, :power_cut(0), :power_cut(4)))
-    expect clean_run(1) is 9 | 10
+    expect next_collector(1) is 9 | 10
   })
 }
 
@@ -221,17 +234,12 @@ test "it starts after a kill and then a power cut" with scenarios {
 }
 
 // Returns what a run would print after a power cut, and leaves the disk as it was.
-fn printed_after_power_cut(seed: Int) -> (Int, Int) {
+fn report_after_power_cut(seed: Int) -> Report {
   before = main_host().edit_disk(disk => disk.at_snapshot())
   main_host().edit_disk(disk => disk.restart(seed))
-  run = run_command("")
-  expect run.exit_code == 0 and run.stderr == ""
+  report = clean_run()
   main_host().edit_disk(disk => { disk = before.at_snapshot() })
-  [collector, changes, ..] = run.stdout.words().filter_map(word => word.to_int()) else {
-    panic("it prints two numbers")
-  }
-
-  (collector, changes)
+  report
 }
 
 test "it starts after two kills at any points and then a power cut" with scenarios {
@@ -240,7 +248,7 @@ test "it starts after two kills at any points and then a power cut" with scenari
     if earlier_runs == 1 { expect run_command("") == printed(8, 2) }
     if not crash_at_each_point(:kill) or not crash_at_each_point(:kill) { return }
     for seed in 0..6 {
-      expect 0 <= printed_after_power_cut(seed).0 - 8 - earlier_runs <= 2
+      expect 0 <= report_after_power_cut(seed).collector - 8 - earlier_runs <= 2
     }
   })
 }
@@ -249,13 +257,13 @@ test "no run of crashes stops it, loses a synced change or needs a snapshot" (
   crashes: [(Step, Crash); 12],
 ) with scenarios {
   scenarios.run(main, autostart: false, () => {
-    var synced = printed_after_power_cut(0)
+    var synced = report_after_power_cut(0)
     for (changes, crash) in crashes {
       _ = crashed_run(changes, crash)
       for seed in reverse 0..6 {
-        (collector, unassigned) = printed_after_power_cut(seed)
-        expect collector >= synced.0 and unassigned <= synced.1
-        if seed == 0 { synced = (collector, unassigned) }
+        report = report_after_power_cut(seed)
+        expect report.collector >= synced.collector and report.changes <= synced.changes
+        if seed == 0 { synced = report }
       }
     }
   })
@@ -335,7 +343,7 @@ test "a relay whose stored snapshot is cut short starts from headquarters'" with
 test "whatever is wrong with a relay's stored snapshot, it says so and carries on" with scenarios {
   scenarios.run(main, autostart: false, () => {
     runs = each(1..=3)
-    for n in 0..runs { expect clean_run(n) == 8 + n }
+    for n in 0..runs { expect next_collector(n) == 8 + n }
     var bytes = bytes_in("relay.bin")
     match each(0..4) {
       0 => bytes.truncate(each(0..bytes.size))
