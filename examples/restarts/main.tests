@@ -67,6 +67,10 @@ fn clean_run() -> Report {
   Report { collector, changes }
 }
 
+fn failed(message: Str) -> CommandResult {
+  CommandResult { exit_code: 1, stderr: "error: {message}\n" }
+}
+
 // Returns the collector that a clean run prints. Once a run has finished, the list has no changes.
 fn next_collector(finished_runs: Int) -> Int {
   report = clean_run()
@@ -164,6 +168,19 @@ test "it starts afresh when it's told to, and only once" with scenarios {
 
     remove_file("journal.bin")
     expect_missing_journal()
+  })
+}
+
+test "\"afresh\" does nothing while the journal is there" with scenarios {
+  scenarios.run(main, autostart: false, () => {
+    expect run_command("") == printed(8, 2)
+    write_file("status.txt", "afresh")
+    expect run_command("") == printed(9, 0)
+    expect bytes_in("status.txt") == "started\n".bytes
+
+    remove_file("journal.bin")
+    expect run_command("")
+      == failed("journal.bin is missing, and relays may still be using its directory")
   })
 }
 
@@ -274,7 +291,7 @@ const records = [132, 149, 166]
 
 fn expect_damaged_journal(damaged: [u8]) {
   write_file("journal.bin", damaged)
-  expect run_command("") == CommandResult { exit_code: 1, stderr: "error: damaged_journal\n" }
+  expect run_command("") == failed("damaged_journal")
   expect bytes_in("journal.bin") == damaged
 }
 
@@ -303,6 +320,24 @@ test "synced records that have turned to zeros aren't taken for a torn write" wi
   })
 }
 
+test "an unreadable counter or a damaged save stops it" with scenarios {
+  scenarios.run(main, autostart: false, () => {
+    expect run_command("") == printed(8, 2)
+    write_file("generation.txt", "x")
+    files = main_host().edit_disk(disk => disk.files)
+    expect run_command("") == failed("unreadable_counter")
+    expect main_host().edit_disk(disk => disk.files) == files
+
+    write_file("generation.txt", "1")
+    var bytes = bytes_in("journal.bin")
+    bytes[50] ^= 1
+    write_file("journal.bin", bytes)
+    relay = bytes_in("relay.bin")
+    expect run_command("") == failed("the save is incomplete or damaged")
+    expect bytes_in("journal.bin") == bytes and bytes_in("relay.bin") == relay
+  })
+}
+
 test "a relay that reached headquarters' version by other patches gets a snapshot" with scenarios {
   scenarios.run(main, autostart: false, () => {
     expect run_command("") == printed(8, 2)
@@ -323,6 +358,37 @@ test "it goes back to a backup of its journal, if it keeps the counter" with sce
     run = run_command("")
     expect run.stdout == printed(9, 0).stdout and run.stderr.contains("a relay needs a snapshot")
     expect run_command("") == printed(10, 0)
+  })
+}
+
+test "a backup that takes the counter back too stops it until that's raised" with scenarios {
+  scenarios.run(main, autostart: false, () => {
+    expect run_command("") == printed(8, 2)
+    names: List<Text> = ["journal.bin", "generation.txt", "status.txt"]
+    backup = names.map(name => bytes_in(name))
+    for collector in [9, 10] { expect run_command("") == printed(collector, 0) }
+    for at, name in names { write_file(name, backup[at]) }
+
+    relay = bytes_in("relay.bin")
+    run = run_command("")
+    refusal = failed("the message is from an earlier generation than the relay's")
+    expect run.exit_code == 1 and run.stdout == "" and run.stderr.ends_with(refusal.stderr)
+    expect bytes_in("relay.bin") == relay
+
+    write_file("generation.txt", "10")
+    raised = run_command("")
+    expect raised.exit_code == 0 and raised.stdout == printed(9, 0).stdout
+    expect raised.stderr.contains("a relay needs a snapshot")
+    expect run_command("") == printed(10, 0)
+  })
+}
+
+test "a relay with no stored snapshot starts from headquarters', and stores one" with scenarios {
+  scenarios.run(main, autostart: false, () => {
+    expect run_command("") == printed(8, 2)
+    remove_file("relay.bin")
+    expect run_command("") == printed(9, 0)
+    expect Relay.new(bytes_in("relay.bin")).lookup(4_000_000_001) == 9
   })
 }
 
