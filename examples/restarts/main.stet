@@ -12,9 +12,12 @@ import othello { Directory, Entry, Patch, Relay, Settings }
 const journal: Path = "journal.bin"
 const record_size = 17
 const counter: Path = "generation.txt"
-
-// This says "afresh" while a new directory may be made, and "started" before any relay is given it.
 const status_file: Path = "status.txt"
+
+type Status =
+  | unwritten  // It hasn't run yet, or only an older version has, which kept no status.
+  | afresh     // A new directory may be made.
+  | started    // Relays may have been given the directory.
 
 type Problem = unreadable_counter | damaged_journal
 type MissingJournal {}
@@ -28,17 +31,45 @@ MissingJournal is Shown {
 // `end` is where the journal's last whole record ends.
 type Headquarters { directory: Directory, log_size: Size = 0, end: Size = 0 }
 
+// `tail` is whatever follows the last whole record, which ends at `end`.
+type Journal { save: [u8], log: List<Entry>, end: Size, tail: [u8] }
+
 // Returns headquarters, and the patches that have to be sent before any others.
 fn start() -> (Headquarters, List<Patch>) {
-  status = io.read_text(status_file) catch io.Error { reason: :missing, .. } { "" }
+  status = read_status()
   bytes = io.read(journal) catch io.Error { reason: :missing, .. } {
-    is_first_start = status == "" and not io.exists(counter)
-    if not is_first_start and status.trim() != "afresh" { fail MissingJournal {} }
+    if not may_start_afresh(status) { fail MissingJournal {} }
     return (start_afresh(), [])
   }
 
-  save_size = bytes.le64(0) else fail Problem.damaged_journal
-  if save_size > bytes.size - 8 { fail Problem.damaged_journal }
+  found = parse_journal(bytes) else fail Problem.damaged_journal
+  if not could_be_from_crash(found.tail, status) { fail Problem.damaged_journal }
+  restore(found)
+}
+
+// Tells a first start from a lost journal. An older version's runs only show by their counter.
+fn may_start_afresh(status: Status) -> Bool {
+  match status {
+    :unwritten => not io.exists(counter)
+    :afresh => true
+    :started => false
+  }
+}
+
+fn start_afresh() -> Headquarters {
+  // Without this, a crash would leave a counter and no journal, as if the journal had been lost.
+  write_status(:afresh)
+  settings = Settings { collector_bits: 10, generation: next_generation() }
+  var center = Headquarters { directory: Directory.new(settings, [(4_000_000_001, 7)]) }
+  center.save()
+  write_status(:started)
+  center
+}
+
+// Reads up to the first record that's cut short or damaged. Returns none if the save is cut short.
+fn parse_journal(bytes: [u8]) -> Journal? {
+  save_size = try bytes.le64(0)
+  if save_size > bytes.size - 8 { return none }
   save = bytes[8..8 + Int(save_size)]
   var log = List<Entry>(), end = 8 + save.size
   while bytes.slice(end, end + record_size) is some(record) and entry_in(record) is some(entry) {
@@ -46,32 +77,30 @@ fn start() -> (Headquarters, List<Patch>) {
     end += record_size
   }
 
-  // A crash can only tear the last record, whose patch was never sent. An older version of this
-  // example, which had no status, could leave zeros after that too.
-  if bytes.size - end > record_size {
-    has_older_zeros = status == "" and bytes[end + record_size..].all(byte => byte == 0)
-    if not has_older_zeros { fail Problem.damaged_journal }
-  }
+  Journal { save, log, end, tail: bytes[end..] }
+}
 
+// A crash can only tear the last record, whose patch was never sent. An older version of this
+// example could leave zeros after that too.
+fn could_be_from_crash(tail: [u8], status: Status) -> Bool {
+  tail.size <= record_size or (status is :unwritten and tail[record_size..].all(byte => byte == 0))
+}
+
+fn restore(found: Journal) -> (Headquarters, List<Patch>) {
   generation = next_generation()
-  restored = Directory.restore(save, log, generation)
+  restored = Directory.restore(found.save, found.log, generation)
 
   // A run that was killed may have left its last record unsynced, and there must never be two such.
   io.sync(journal)
-  var center = Headquarters { directory: restored.directory, log_size: log.size, end }
-  center.log(:restore(generation))
-  io.save(status_file, "started\n")
-  (center, restored.patches)
-}
+  var center = Headquarters {
+    directory: restored.directory,
+    log_size: found.log.size,
+    end: found.end,
+  }
 
-fn start_afresh() -> Headquarters {
-  // Without this, a crash would leave a counter and no journal, as if the journal had been lost.
-  io.save(status_file, "afresh\n")
-  settings = Settings { collector_bits: 10, generation: next_generation() }
-  var center = Headquarters { directory: Directory.new(settings, [(4_000_000_001, 7)]) }
-  center.save()
-  io.save(status_file, "started\n")
-  center
+  center.log(:restore(generation))
+  write_status(:started)
+  (center, restored.patches)
 }
 
 // Replaces the save and empties the log, in one step.
@@ -115,6 +144,20 @@ fn entry_in(record: [u8]) -> Entry? {
     else => none
   }
 }
+
+// An operator may have written the file. Any other word counts as `started`, which is the safe one.
+fn read_status() -> Status {
+  text = io.read_text(status_file) catch io.Error { reason: :missing, .. } { "" }
+  if text == "" {
+    :unwritten
+  } else if text.trim() == Status.afresh.name {
+    :afresh
+  } else {
+    :started
+  }
+}
+
+fn write_status(status: Status) { io.save(status_file, "{status.name}\n") }
 
 fn next_generation() -> u64 {
   var generation = u64(1)
