@@ -197,3 +197,15 @@ These hold for any meters, collectors, seeds and sizes. A relay's *history* is a
 - A directory starts with the room that `Settings.capacity` asks for, or else with an eighth to spare.
 - A relay holds no more than its arrays and one message, even during a rebuild or while it makes a snapshot. test/memory.stet measures that.
 - A relay's process stays within twice its arrays plus 16 MB. test/growth.sh measures small and growing relays, in a native build on Linux. In thousands of other runs, the most that one needed beyond twice its arrays was 9.6 MB.
+
+## Where things are
+| Place | What it holds |
+|-|-|
+| othello.stet, restarts.stet, relay.stet | The public calls. |
+| core/ | The arrays, the graph, and the formats of messages (wire.stet) and saves (save_format.stet). |
+| proved.stet, ledger.stet, core/protocol.stet | The laws about a directory and a relay together, what a save and a log mean, and what each message means. |
+| X.tests | The tests of the module X beside it, which can see its private parts. |
+| tests/ | Tests of the whole package, and the helpers that tests share. `stet test` runs them, with a simulated disk. |
+| test/ | Scripts that run real, built programs, to try large sizes, memory and a user's copy of each example. Only `stet test --scripts` runs them. |
+| test_support/ | The code that those scripts use. It's kept apart since Stet takes any program in test/ for a script. |
+| examples/, demo/, bench/ | Programs to copy, a demonstration of a bad link, and the benchmark. |

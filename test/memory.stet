@@ -6,6 +6,7 @@ import othello { Relay }
 import unix { Process }
 import ../core/cells { Image, Layout }
 import ../core/wire { Header, Version }
+import ../test_support/check { check }
 
 const arrays_size = 64 << 20
 
@@ -28,11 +29,8 @@ fn relabel(edit message: [u8], kind: u8, sequence: u64) {
 fn check_peak(step: Str) {
   :ok(_, _, peak) = Process.resource_usage() else panic("the peak memory can be read")
   Console.print("{step}: {peak >> 20} MB at the peak, for arrays of {arrays_size >> 20} MB")
-  if peak < 2 * arrays_size {
-    panic("broken: the measurement covers the arrays and the message")
-  }
-
-  if peak > 2 * arrays_size + arrays_size / 4 { panic("broken: a relay needs twice its arrays") }
+  check(peak >= 2 * arrays_size, "the measurement covers the arrays and the message")
+  check(peak <= 2 * arrays_size + arrays_size / 4, "a relay needs twice its arrays")
 }
 
 fn main() {
@@ -49,8 +47,8 @@ fn main() {
 
   checksum = wire.checksum_of(message)
   _ = take message
-  if wire.checksum_of(relay.snapshot()) != checksum { panic("broken: the snapshot is the same") }
+  check(wire.checksum_of(relay.snapshot()) == checksum, "the snapshot is the same")
   check_peak("making a snapshot")
 
-  if relay.version.sequence != 9 or relay.lookup(5) != 0 { panic("broken: the relay followed") }
+  check(relay.version.sequence == 9 and relay.lookup(5) == 0, "the relay followed")
 }

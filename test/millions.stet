@@ -2,6 +2,7 @@
 
 import othello { Collector, Directory, Meter, Relay, Settings }
 import random
+import ../test_support/check { check }
 
 const starting_count = 3_000_000
 
@@ -10,10 +11,6 @@ const added_count = 600_000
 
 // Real meter numbers are far from random: these come in runs of 1000, under a maker's prefix.
 fn meter_number(n: Int) -> Meter { u64(((n / 1000) << 32) + n % 1000) }
-
-fn check(holds: Bool, rule: Str) {
-  if not holds { panic("broken: {rule}") }
-}
 
 fn check_every_meter(relay: Relay, owners: [Collector]) {
   meters = List.filled_by(owners.size, n => meter_number(n))

@@ -1,12 +1,9 @@
 // Loads a night's list at a utility's size, restores it, and checks every meter at a relay.
 
 import othello { Collector, Directory, Entry, Meter, Patch, Relay, Settings }
+import ../test_support/check { check }
 
 const meter_count = 5_000_000
-
-fn check(holds: Bool, rule: Str) {
-  if not holds { panic("broken: {rule}") }
-}
 
 fn main() {
   meters: List<Meter> = List.filled_by(meter_count, n => u64(4_000_000_000 + n))

@@ -2,14 +2,11 @@
 
 import othello { Collector, Directory, Entry, Meter, Patch, Relay, Settings }
 import random
+import ../test_support/check { check }
 
 const meter_count = 5_000_000
 
 fn meter_number(n: Int) -> Meter { u64(4_000_000_000 + n) }
-
-fn check(holds: Bool, rule: Str) {
-  if not holds { panic("broken: {rule}") }
-}
 
 fn check_every_meter(relay: Relay, directory: Directory, owners: [Collector]) {
   meters = List.filled_by(owners.size, n => meter_number(n))

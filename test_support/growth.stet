@@ -1,5 +1,8 @@
-// The two sides of test/growth.sh. Each runs in a process of its own, so that the relay's peak
+// The two jobs of test/growth.sh. Each runs in a process of its own, so that the relay's peak
 // memory is only its own.
+//
+//   growth grow BITS FIRST_COUNT LAST_COUNT   Writes the messages of a directory that grows.
+//   growth follow MEGABYTES SEED              Has a relay follow them, within that allowance.
 
 import io
 import othello { Directory, Relay, Settings, Width }
@@ -65,11 +68,12 @@ fn follow(allowance: Int, seed: u64) {
   Console.print("{relay.version.sequence} patches, and arrays of {relay.memory_size()} bytes")
 }
 
+fn number(argument: Str) -> Int { argument.to_int() else panic("{argument} isn't a number") }
+
 fn main() {
-  match Env.args().filter_map(argument => argument.to_int()) {
-    [bits, first_count, last_count] => grow(bits, first_count, last_count)
-    [megabytes, seed] => follow(megabytes * 1_000_000, u64(seed))
-    else =>
-      panic("give the bits and two counts of meters, or the relay's allowance in MB and a seed")
+  match Env.args().map(argument => argument.text()) {
+    ["grow", bits, first, last] => grow(number(bits), number(first), number(last))
+    ["follow", megabytes, seed] => follow(number(megabytes) * 1_000_000, u64(number(seed)))
+    else => panic("give `grow BITS FIRST_COUNT LAST_COUNT` or `follow MEGABYTES SEED`")
   }
 }
