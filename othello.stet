@@ -104,7 +104,8 @@ pub type Directory {
     @capacity == old @capacity or old @capacity < @size() <= @capacity <= @size() + @size() / 8 + 16
   }
 
-// What a relay knows once it has had every patch.
+// What a relay knows once it has had every patch. Claims compare the code with this, so it doesn't
+// call `header`.
 internal spec fn Directory.state(self) -> State {
   State { header: Header { version: @version, history: @history }, contents: @cells.contents() }
 }
@@ -219,11 +220,12 @@ pub fn Directory.add(edit self, meter: Meter, collector: Collector) -> Patch fai
   if capacity == @capacity and group is some(found) {
     proof graph.bridge_adds_no_cycle(@forest.layout, meters, meter, Cut { cells: found })
     bytes = flip_group(edit @cells, found, meter, collector, header, proof_only(meters))
-    @emit(bytes, is_rebuild: false)
+    @emit(Patch { version: header.version, is_rebuild: false, bytes })
   } else {
     @cells = rebuild(edit @forest, capacity, @cells.width, edit @seed_state)
     @capacity = capacity
-    @emit(wire.encode_rebuild(header, @cells.image()), is_rebuild: true)
+    bytes = wire.encode_rebuild(header, @cells.image())
+    @emit(Patch { version: header.version, is_rebuild: true, bytes })
   }
 }
 
@@ -254,7 +256,7 @@ pub fn Directory.reassign(edit self, meter: Meter, collector: Collector) -> Patc
   group = @forest.smaller_group(meter, edge, edit @walks) else panic("the graph has no cycle")
   @forest.set_collector(edge, collector)
   bytes = flip_group(edit @cells, group, meter, collector, header, proof_only(@forest.meter_list()))
-  @emit(bytes, is_rebuild: false)
+  @emit(Patch { version: header.version, is_rebuild: false, bytes })
 }
 
 // Leaves a meter registered at a collector, whether or not it was registered before. There's no
@@ -351,7 +353,7 @@ pub fn Directory.snapshot(self) -> List<u8> {
   claim terminates
   claim state_in(result) == @state()
 
-  wire.encode_snapshot(Header { version: @version, history: @history }, @cells.image())
+  wire.encode_snapshot(@header(), @cells.image())
 }
 
 // Returns whether the relay that gave this fingerprint has reached the directory's version, and by
@@ -361,7 +363,7 @@ pub fn Directory.agrees_with(self, fingerprint: [u8]) -> Bool {
   claim terminates
   claim result == (wire.decode_fingerprint(fingerprint) == @state().header)
 
-  wire.decode_fingerprint(fingerprint) == Header { version: @version, history: @history }
+  wire.decode_fingerprint(fingerprint) == @header()
 }
 
 // Gives a meter its collector by flipping the group beside it, and returns the patch that makes the
@@ -449,9 +451,13 @@ fn rebuild(edit edges: Forest, capacity: Capacity, width: Width, edit seed_state
   solved
 }
 
+// The version and the history are kept as two fields only because callers read `version`.
+fn Directory.header(self) -> Header { Header { version: @version, history: @history } }
+
+// A change's patch has the next version, and the history that it applies to.
 fn Directory.next_header(self) -> Header {
   sequence = @version.sequence.checked_add(1) else out_of_sequence_numbers(@version)
-  Header { version: Version { ..@version, sequence }, history: @history }
+  Header { ..@header(), version: Version { ..@version, sequence } }
 }
 
 // This is the one panic that a change's claims allow, so its `require` says when it can happen.
@@ -462,12 +468,12 @@ fn out_of_sequence_numbers(version: Version) -> never {
 }
 
 // Moves the directory on to the state that a relay will be in after this patch.
-fn Directory.emit(edit self, take bytes: List<u8>, is_rebuild: Bool) -> Patch {
-  proved require wire.is_sealed(bytes)
+fn Directory.emit(edit self, take patch: Patch) -> Patch {
+  proved require wire.is_sealed(patch.bytes)
 
-  @version = @next_header().version
-  @history = wire.checksum_of(bytes)
-  Patch { version: @version, is_rebuild, bytes }
+  @version = patch.version
+  @history = wire.checksum_of(patch.bytes)
+  patch
 }
 
 fn check_collector(collector: Collector, width: Width) fails Error {

@@ -36,7 +36,7 @@ Refusal is Shown {
 
 pub type Relay { cells: Cells, pub readonly version: Version, history: u32 }
 
-// All that the relay knows, for claims to compare with headquarters.
+// All that the relay knows. Claims compare the code with this, so it doesn't call `header`.
 internal spec fn Relay.state(self) -> State {
   State { header: Header { version: @version, history: @history }, contents: @cells.contents() }
 }
@@ -129,8 +129,7 @@ pub fn Relay.apply(edit self, patch: [u8]) fails Refusal {
     :handover(start) => @check_handover(message.header, start)
   }
 
-  @version = message.header.version
-  @history = wire.checksum_of(patch)
+  @move_to(Header { ..message.header, history: wire.checksum_of(patch) })
 }
 
 // Jumps to a snapshot, after patches were lost or headquarters made a new directory. One that's
@@ -150,8 +149,7 @@ pub fn Relay.catch_up(edit self, snapshot: [u8]) fails Refusal {
   if message.header.version.generation < @version.generation { fail :old_generation }
   if message.header.version < @version { fail :stale }
   @cells.load(image)
-  @version = message.header.version
-  @history = message.header.history
+  @move_to(message.header)
 }
 
 // Returns the snapshot that headquarters would give at the relay's version, to restart from or to
@@ -159,14 +157,22 @@ pub fn Relay.catch_up(edit self, snapshot: [u8]) fails Refusal {
 pub fn Relay.snapshot(self) -> List<u8> {
   claim state_in(result) == @state()
 
-  wire.encode_snapshot(Header { version: @version, history: @history }, @cells.image())
+  wire.encode_snapshot(@header(), @cells.image())
 }
 
 // Returns the few bytes that headquarters needs for `Directory.agrees_with`.
 pub fn Relay.fingerprint(self) -> List<u8> {
   claim result.size == 20 and wire.decode_fingerprint(result) == @state().header
 
-  wire.encode_fingerprint(Header { version: @version, history: @history })
+  wire.encode_fingerprint(@header())
+}
+
+// The version and the history are kept as two fields only because callers read `version`.
+fn Relay.header(self) -> Header { Header { version: @version, history: @history } }
+
+fn Relay.move_to(edit self, header: Header) {
+  @version = header.version
+  @history = header.history
 }
 
 // Two directories can give out the same version, if one is a copy or a generation was used twice.

@@ -50,7 +50,7 @@ pub fn Directory.save(self) -> List<u8> {
   claim wire.decode(result) is none
 
   wire.encode_save(Save {
-    header: Header { version: @version, history: @history },
+    header: @header(),
     capacity: u32(@capacity),
     seed_state: @seed_state,
     meters: @forest.meters(),
@@ -214,8 +214,6 @@ fn Directory.hand_over(edit self, generation: u64) -> Patch? {
 
   if generation <= @version.generation { return none }
 
-  bytes = wire.encode_handover(generation, Header { version: @version, history: @history })
-  @version = Version { generation, sequence: 0 }
-  @history = wire.checksum_of(bytes)
-  Patch { version: @version, is_rebuild: false, bytes }
+  bytes = wire.encode_handover(generation, @header())
+  @emit(Patch { version: Version { generation, sequence: 0 }, is_rebuild: false, bytes })
 }
