@@ -62,7 +62,7 @@ pub fn decode_save(bytes: [u8]) -> Save? {
 
   image = try decode_image(body[save_header_size..meters_start])
   Save {
-    header: header_of(bytes),
+    header: header_at(bytes, kind_size),
     capacity: body.load_le32(4),
     seed_state: body.load_le64(8),
     meters: List.filled_by(count, at => body.load_le64(meters_start + 8 * at)),

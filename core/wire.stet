@@ -44,12 +44,13 @@ part save_format
 import crc
 import ./cells { ArraySize, Cell, Image, Layout, Meter, Width, packed_size }
 
-const header_size = 21
+const kind_size = 1
+const fingerprint_size = 20
+const header_size = kind_size + fingerprint_size
 const image_header_size = 21
 const group_header_size = 8
 const handover_size = 16
 const checksum_size = 4
-const fingerprint_size = 20
 
 // Says which directory a state comes from, and how many patches that had emitted.
 pub data Version { generation: u64, sequence: u64 }
@@ -153,16 +154,27 @@ pub fn encode_fingerprint(header: Header) -> List<u8> {
   claim decode_fingerprint(result) == header
 
   var bytes = List<u8>()
-  bytes.put_le64(header.version.generation)
-  bytes.put_le64(header.version.sequence)
-  bytes.put_le32(header.history)
+  put_header(edit bytes, header)
   bytes
 }
 
 pub fn decode_fingerprint(bytes: [u8]) -> Header? {
   if bytes.size != fingerprint_size { return none }
-  version = Version { generation: bytes.load_le64(0), sequence: bytes.load_le64(8) }
-  Header { version, history: bytes.load_le32(16) }
+  header_at(bytes, 0)
+}
+
+// These bytes are the whole of a fingerprint, and come after the kind in a message or a save.
+inline fn put_header(edit bytes: List<u8>, header: Header) {
+  bytes.put_le64(header.version.generation)
+  bytes.put_le64(header.version.sequence)
+  bytes.put_le32(header.history)
+}
+
+inline fn header_at(bytes: [u8], at: Int) -> Header {
+  require 0 <= at <= bytes.size - fingerprint_size
+
+  version = Version { generation: bytes.load_le64(at), sequence: bytes.load_le64(at + 8) }
+  Header { version, history: bytes.load_le32(at + 16) }
 }
 
 spec fn has_header(bytes: [u8], kind: u8, header: Header) -> Bool {
@@ -190,9 +202,7 @@ fn begin(kind: u8, header: Header, body_size: Int) -> List<u8> {
   var bytes = List<u8>()
   bytes.reserve_exact(header_size + body_size + checksum_size)
   bytes.push(kind)
-  bytes.put_le64(header.version.generation)
-  bytes.put_le64(header.version.sequence)
-  bytes.put_le32(header.history)
+  put_header(edit bytes, header)
   bytes
 }
 
@@ -223,7 +233,7 @@ pub fn decode(bytes: [u8]) -> Message? {
   claim if bytes.first() == 'G' { result is none }
 
   content = try unseal(bytes)
-  header = header_of(bytes)
+  header = header_at(bytes, kind_size)
   body: Body = match bytes[0] {
     'S' => :snapshot(try decode_image(content))
     'R' => :rebuild(try decode_image(content))
@@ -241,13 +251,6 @@ inline fn unseal(bytes: [u8]) -> [u8]? {
   end = bytes.size - checksum_size
   if checksum_of(bytes) != crc.crc32c(0, bytes[..end]) { return none }
   bytes[header_size..end]
-}
-
-inline fn header_of(bytes: [u8]) -> Header {
-  require bytes.size >= header_size
-
-  version = Version { generation: bytes.load_le64(1), sequence: bytes.load_le64(9) }
-  Header { version, history: bytes.load_le32(17) }
 }
 
 fn decode_image(body: [u8]) -> Image? {
