@@ -85,7 +85,7 @@ pub type Directory {
 }
   claim @forest.is_valid() and @forest.layout == @cells.layout
   claim is_acyclic(@forest.layout, @forest.meter_list())
-  claim @forest.size() <= @capacity
+  claim @forest.size() <= @capacity and identical(@walks, Walks.new())
   // There are 2.33 cells for each meter that there's room for.
   claim 7 * @capacity <= 3 * @cells.layout.cell_count() <= 7 * @capacity + 6
   claim @cells.layout.array_size == array_size_for(@capacity)
@@ -252,6 +252,9 @@ pub fn Directory.reassign(edit self, meter: Meter, collector: Collector) -> Patc
 
   check_collector(collector, @cells.width)
   edge = @forest.find(meter) else fail :not_registered(meter)
+
+  // Without this step, the proof takes many times as long.
+  prove @forest.meter_list().find(meter) == edge
   header = @next_header()
   group = @forest.smaller_group(meter, edge, edit @walks) else panic("the graph has no cycle")
   @forest.set_collector(edge, collector)
@@ -304,7 +307,7 @@ pub fn Directory.assign(edit self, meter: Meter, collector: Collector) -> Assign
     return Assigned { outcome: :moved, patch: @reassign(meter, collector) }
   }
 
-  if @needs_patch(meter, collector) {
+  if @new_meter_needs_patch(meter, collector) {
     return Assigned { outcome: :registered, patch: @add(meter, collector) }
   }
 
@@ -312,19 +315,20 @@ pub fn Directory.assign(edit self, meter: Meter, collector: Collector) -> Assign
   Assigned { outcome: :registered, patch: none }
 }
 
-// Returns whether relays have to be told of an assignment.
-fn Directory.needs_patch(self, meter: Meter, collector: Collector) -> Bool {
+// Returns whether relays have to be told of a meter that's about to be registered. It's `edit` only
+// to borrow the working space for walks.
+fn Directory.new_meter_needs_patch(edit self, meter: Meter, collector: Collector) -> Bool {
+  proved require not @forest.meter_list().has(meter)
   claim terminates
+  claim identical(self, old self)
   claim result == @ledger().gives_patch(:assign(meter, collector))
 
   if @cells.lookup(meter) != collector { return true }
-  if @forest.find(meter) is not none { return false }
 
   // Even with the right cells, a new meter needs a rebuild if it has no room or closes a cycle. The
   // meters on a cycle could never be moved one at a time.
   if @size() == @capacity { return true }
-  var walks = Walks.new()
-  group = @forest.smaller_group(meter, none, edit walks) else return true
+  group = @forest.smaller_group(meter, none, edit @walks) else return true
   proof graph.bridge_adds_no_cycle(@forest.layout, @forest.meter_list(), meter, Cut {
     cells: group,
   })

@@ -193,10 +193,18 @@ fn Directory.replay(edit self, entry: Entry) -> Patch? fails EntryError {
   }
 }
 
-fn Directory.needs_sequence_number(self, entry: Entry) -> Bool {
+// A handover needs none, since it begins a generation at 0.
+fn Directory.needs_sequence_number(edit self, entry: Entry) -> Bool {
+  claim terminates
+  claim identical(self, old self)
+  claim result == (entry is not :restore(_) and @ledger().gives_patch(entry))
+
   match entry {
     :add(_, _) | :reassign(_, _) => true
-    :assign(meter, collector) => @needs_patch(meter, collector)
+    :assign(meter, collector) => {
+      owner = @lookup(meter) else return @new_meter_needs_patch(meter, collector)
+      owner != collector
+    }
     :remove(_) | :restore(_) => false
   }
 }

@@ -305,10 +305,20 @@ data Visit { cell: Cell, via: EdgeId, parent: ProofOnly<Int> }
 // A breadth-first walk of one tree. The edges of the first `done` visits have been followed.
 type Walk { visits: List<Visit> = [], done: Size = 0 }
 
-// Working space for smaller_group, which is kept so that each change needn't allocate it.
+// Working space for smaller_group, which is kept so that each change needn't allocate it. It's
+// emptied after each use, so a search leaves no trace on the value that holds it.
 pub type Walks { pair: [Walk; 2] }
 
 pub fn Walks.new() -> Walks { Walks { pair: [Walk {}, Walk {}] } }
+
+fn Walks.clear(edit self) {
+  claim identical(self, Walks.new())
+
+  for edit walk in @pair {
+    walk.visits.clear()
+    walk.done = 0
+  }
+}
 
 // The id is that of the meter's edge, or stands for none if it has none.
 pub spec fn Forest.is_own_edge(self, meter: Meter, id: EdgeId) -> Bool {
@@ -329,7 +339,9 @@ pub fn Forest.smaller_group(self, meter: Meter, own: EdgeId?, edit walks: Walks)
     is_acyclic(@layout, meters),
     @is_own_edge(meter, own_id),
     own != no_edge
+  proved require identical(walks, Walks.new())
   claim terminates
+  claim identical(walks, old walks)
   claim if result is some(group) {
     is_group_beside(@layout, meters, meter, group)
       and is_smaller_group(@layout, meters, meter, group)
@@ -342,9 +354,7 @@ pub fn Forest.smaller_group(self, meter: Meter, own: EdgeId?, edit walks: Walks)
   for side, edit walk in walks.pair {
     invariant every earlier in 0..side { walks.pair[earlier].is_at_start(ends[earlier], own_id) }
 
-    walk.visits.clear()
     walk.visits.push(Visit { cell: ends[side], via: own else no_edge, parent: proof_only(-1) })
-    walk.done = 0
   }
 
   // The walk that has found fewer cells always goes next, so the larger tree is seldom walked far.
@@ -361,6 +371,7 @@ pub fn Forest.smaller_group(self, meter: Meter, own: EdgeId?, edit walks: Walks)
         first_to_finish_is_smaller(self, walks.pair[1 - side], meter, side, own_id, group)
       }
 
+      walks.clear()
       return if group.has(ends[1 - side]) { none } else { group }
     }
 
