@@ -10,12 +10,6 @@ import ./core/wire
 // The directory's claims say that it takes up to max_meters, so they'd still hold if that shrank.
 claim othello.max_meters == 1 << 30
 
-pub type Change =
-  | add(Meter, Collector)
-  | reassign(Meter, Collector)
-  | remove(Meter)
-  | assign(Meter, Collector)
-
 // The relay sends every registered meter's readings to its current collector.
 spec fn gives_right_collectors(relay: Relay, directory: Directory) -> Bool {
   every meter: Meter {
@@ -30,22 +24,36 @@ pub fn passes_check(relay: Relay, directory: Directory) -> Bool {
   directory.agrees_with(relay.fingerprint())
 }
 
-// Returns the change's patch, or none if it had none or was refused.
-fn make(edit directory: Directory, change: Change) -> Patch? {
-  claim if result is some(patch) {
+// The directory refused the change, or the entry was a restore, which isn't a change.
+type NotMade {}
+
+// Makes the change that an entry stands for, and returns its patch if it has one.
+fn make(edit directory: Directory, change: Entry) -> Patch? fails NotMade {
+  claim if succeeds and result is some(patch) {
     (old directory).state().after(patch.bytes) == directory.state()
   } else {
     directory.state() == (old directory).state()
   }
 
-  match change {
-    :add(meter, collector) => directory.add(meter, collector) catch _ { return none }
-    :reassign(meter, collector) => directory.reassign(meter, collector) catch _ { return none }
-    :remove(meter) => {
-      directory.remove(meter) catch _ {}
-      none
+  claim if succeeds {
+    (old directory).ledger().after(change) == directory.ledger()
+  } else {
+    identical(directory, old directory)
+  }
+
+  {
+    match change {
+      :add(meter, collector) => directory.add(meter, collector)
+      :reassign(meter, collector) => directory.reassign(meter, collector)
+      :assign(meter, collector) => directory.assign(meter, collector).patch
+      :remove(meter) => {
+        directory.remove(meter)
+        none
+      }
+      :restore(_) => fail NotMade {}
     }
-    :assign(meter, collector) => (directory.assign(meter, collector) catch _ { return none }).patch
+  } catch _ {
+    fail NotMade {}
   }
 }
 
@@ -73,14 +81,15 @@ pub fn assign_or_reassign(start: Directory, meter: Meter, collector: Collector) 
 
 // A relay that starts from a snapshot and is given each patch refuses nothing, and then agrees with
 // the directory.
-pub fn follow_changes(edit directory: Directory, changes: [Change]) -> Relay fails Refusal {
+pub fn follow_changes(edit directory: Directory, changes: [Entry]) -> Relay fails Refusal {
   claim succeeds and gives_right_collectors(result, directory) and passes_check(result, directory)
 
   var relay = Relay.new(directory.snapshot())
   for change in changes {
     invariant relay.state() == directory.state()
 
-    if make(edit directory, change) is some(patch) { relay.apply(patch.bytes) }
+    made = make(edit directory, change) catch _ { continue }
+    if made is some(patch) { relay.apply(patch.bytes) }
   }
 
   relay
@@ -89,7 +98,7 @@ pub fn follow_changes(edit directory: Directory, changes: [Change]) -> Relay fai
 // Headquarters makes all of its changes, and only then do the patches arrive, with any of them
 // lost, repeated or out of order. The relay accepts exactly the ones that are next, and agrees with
 // the directory as it was after the last of those, which is returned too.
-pub fn follow_late(take start: Directory, changes: [Change], arrivals: [Size]) -> (Relay, Directory)
+pub fn follow_late(take start: Directory, changes: [Entry], arrivals: [Size]) -> (Relay, Directory)
     fails Refusal {
   claim succeeds and gives_right_collectors(result.0, result.1)
 
@@ -99,7 +108,8 @@ pub fn follow_late(take start: Directory, changes: [Change], arrivals: [Size]) -
     invariant stages.size == patches.size + 1 and stages[patches.size].state() == directory.state()
     invariant stages[0].state() == relay.state() and are_in_sequence(stages, patches)
 
-    if make(edit directory, change) is some(patch) {
+    made = make(edit directory, change) catch _ { continue }
+    if made is some(patch) {
       patches.push(patch)
       stages.push(directory)
     }
@@ -132,7 +142,7 @@ spec fn are_in_sequence(stages: [Directory], patches: [Patch]) -> Bool {
 
 // Whatever a relay has been through, it accepts a snapshot unless it's further on, and then follows
 // the next change.
-pub fn catch_up_and_follow(edit relay: Relay, edit directory: Directory, change: Change)
+pub fn catch_up_and_follow(edit relay: Relay, edit directory: Directory, change: Entry)
     fails Refusal {
   claim succeeds == (old relay.version <= old directory.version)
   claim if succeeds {
@@ -140,7 +150,8 @@ pub fn catch_up_and_follow(edit relay: Relay, edit directory: Directory, change:
   }
 
   relay.catch_up(directory.snapshot())
-  if make(edit directory, change) is some(patch) { relay.apply(patch.bytes) }
+  made = make(edit directory, change) catch _ { return }
+  if made is some(patch) { relay.apply(patch.bytes) }
 }
 
 pub type Call = start | apply | catch_up
@@ -206,15 +217,11 @@ fn live(take start: Directory, save: [u8], events: [Entry]) -> (Directory, List<
     invariant othello.ledger_in(save, log) == directory.ledger()
 
     spec before = directory.ledger()
-    match event {
-      :add(meter, collector) => _ = directory.add(meter, collector) catch _ { continue }
-      :reassign(meter, collector) => _ = directory.reassign(meter, collector) catch _ { continue }
-      :remove(meter) => directory.remove(meter) catch _ { continue }
-      :restore(generation) => {
-        restored = Directory.restore(save, log, generation) catch _ { continue }
-        directory = restored.directory
-      }
-      :assign(meter, collector) => _ = directory.assign(meter, collector) catch _ { continue }
+    if event is :restore(generation) {
+      restored = Directory.restore(save, log, generation) catch _ { continue }
+      directory = restored.directory
+    } else {
+      _ = make(edit directory, event) catch _ { continue }
     }
 
     // Without this step, the proof takes many times as long.
