@@ -154,12 +154,19 @@ pub fn catch_up_and_follow(edit relay: Relay, edit directory: Directory, change:
   if made is some(patch) { relay.apply(patch.bytes) }
 }
 
+// How many of a message's first bytes it takes to fix its size. A snapshot needs the most: the
+// header's 21, then 1 for the bits in a cell and 4 for the cells in an array.
+const message_sizing_bytes = 26
+
+// The same for a save: the header's 21, its own 16, and then the same 5 as in a snapshot.
+const save_sizing_bytes = 42
+
 pub type Call = start | apply | catch_up
 
 // A relay refuses any message that has lost its end or gained bytes, whichever call it's given to.
 // The claims of `snapshot`, `add` and `reassign` say that all of a directory's messages decode.
 pub fn receive_resized(edit relay: Relay, call: Call, sent: [u8], received: [u8]) fails Refusal {
-  claim if wire.decode(sent) is not none and is_resized(received, sent, 26) {
+  claim if wire.decode(sent) is not none and is_resized(received, sent, message_sizing_bytes) {
     fails :damaged and identical(relay, old relay)
   }
 
@@ -196,10 +203,11 @@ pub fn restore_resized(
   log: [Entry],
   generation: u64,
 ) -> Restored fails RestoreError {
-  claim if is_resized(received, directory.save(), 42) { fails :damaged }
+  claim if is_resized(received, directory.save(), save_sizing_bytes) { fails :damaged }
 
   spec sent = directory.save()
-  proof if is_resized(received, sent, 42) and wire.decode_save(received) is not none {
+  proof if is_resized(received, sent, save_sizing_bytes)
+      and wire.decode_save(received) is not none {
     wire.beginning_fixes_size(received, sent)
   }
 

@@ -7,6 +7,7 @@ must not panic
 must terminate
 
 import ./core/cells { Cells, Collector, Meter, fits }
+import ./core/fields
 import ./core/protocol { State, can_flip, flipped, state_in, version_of_patch }
 import ./core/wire { Group, Header }
 
@@ -74,43 +75,44 @@ pub fn Relay.lookup_all(self, meters: [Meter]) -> List<Collector> {
 
 // Applies the whole of a patch if it's the next one, and otherwise none of it.
 pub fn Relay.apply(edit self, patch: [u8]) fails Refusal {
+  spec current = old @version
+
+  // It goes where core/protocol.stet says that the patch leads.
   claim succeeds == ((old self).state().after(patch) is not none)
   claim if succeeds { @state() == (old self).state().after(patch) }
   claim if fails { identical(self, old self) }
 
-  // These read the patch's own bytes, so they don't depend on the decoder.
-  claim if succeeds { wire.is_sealed(patch) and patch.le32(17) == old @history }
-  claim if succeeds and patch.first() != 'H' { patch.le64(1) == old @version.generation }
-  claim if succeeds and patch.first() != 'H' {
-    patch.le64(9) is some(sequence) and sequence == old @version.sequence + 1
+  // What's true of any patch that it accepts. These read the bytes without the decoder.
+  claim if succeeds {
+    wire.is_sealed(patch) and fields.history(patch) == old @history
   }
 
-  claim if succeeds and patch.first() == 'H' {
-    patch.le64(21) == old @version.generation and patch.le64(29) == old @version.sequence
+  claim if succeeds { fields.version(patch) == @version }
+  claim if succeeds and not fields.is_handover(patch) {
+    @version.generation == current.generation and @version.sequence == current.sequence + 1
   }
 
-  claim if succeeds and patch.first() == 'H' {
-    @version.generation > old @version.generation
+  claim if succeeds and fields.is_handover(patch) {
+    fields.handover_start(patch) == current
+      and @version.generation > current.generation
       and @version.sequence == 0
       and identical(@cells, old @cells)
   }
 
-  claim if succeeds {
-    patch.le64(1) == @version.generation and patch.le64(9) == @version.sequence
-  }
-
   // Callers drop what's stale without a word, so it must never be another generation's news.
-  claim if fails :stale { patch.le64(1) == old @version.generation }
+  claim if fails :stale { fields.generation(patch) == current.generation }
   claim (fails :stale)
     == (version_of_patch(patch) is some(offered)
-      and offered.generation == old @version.generation
-      and offered.sequence <= old @version.sequence)
+      and offered.generation == current.generation
+      and offered.sequence <= current.sequence)
   claim (fails :old_generation)
-    == (version_of_patch(patch) is some(offered) and offered.generation < old @version.generation)
+    == (version_of_patch(patch) is some(offered) and offered.generation < current.generation)
+
+  // A handover to a later generation is accepted just by a relay in the state that it leaves from.
   claim if wire.decode(patch) is some(message) and message.body is :handover(start) {
-    if message.header.version.generation > old @version.generation {
-      (fails :gap) == (old @version < start)
-        and succeeds == (old @version == start and old @history == message.header.history)
+    if message.header.version.generation > current.generation {
+      (fails :gap) == (current < start)
+        and succeeds == (current == start and old @history == message.header.history)
         and (succeeds or fails :gap or fails :diverged)
     }
   }
@@ -139,7 +141,7 @@ pub fn Relay.catch_up(edit self, snapshot: [u8]) fails Refusal {
   claim if succeeds { @state() == state_in(snapshot) }
   claim if fails { identical(self, old self) }
   claim @version >= old @version
-  claim if fails :stale { snapshot.le64(1) == old @version.generation }
+  claim if fails :stale { fields.generation(snapshot) == old @version.generation }
   claim (fails :old_generation)
     == (state_in(snapshot) is some(state)
       and state.header.version.generation < old @version.generation)
