@@ -34,10 +34,11 @@ pub data Settings {
   // Collectors are numbered from 0 to 2^collector_bits - 1. Each cell has this many bits.
   collector_bits: Width,
 
-  // This has to be higher each time that headquarters makes a directory, as it does after a
-  // restart, so that relays can tell the new one's messages from the old one's. If it's lower, they
-  // refuse them all as :old_generation, and if it's the same, they may take them for repeats. So
-  // use a counter that you save, and not the clock, which can be set back.
+  // This has to be higher than any that headquarters has used, whether to make a directory or to
+  // restore one, so that relays can tell the new one's messages from the old ones'. If it's lower,
+  // they refuse them all as :old_generation, and if it's the same, they may take them for repeats.
+  // So take this and the generation for `Directory.restore` from one counter that you save, and not
+  // from the clock, which can be set back.
   generation: u64,
 
   // How many meters to make room for. If that's none, or too few for those that the directory
@@ -219,7 +220,7 @@ pub fn Directory.add(edit self, meter: Meter, collector: Collector) -> Patch fai
   @forest.insert(meter, collector)
   if capacity == @capacity and group is some(found) {
     proof graph.bridge_adds_no_cycle(@forest.layout, meters, meter, Cut { cells: found })
-    bytes = flip_group(edit @cells, found, meter, collector, header, proof_only(meters))
+    bytes = give_collector(edit @cells, found, meter, collector, header, proof_only(meters))
     @emit(Patch { version: header.version, is_rebuild: false, bytes })
   } else {
     @cells = rebuild(edit @forest, capacity, @cells.width, edit @seed_state)
@@ -258,7 +259,8 @@ pub fn Directory.reassign(edit self, meter: Meter, collector: Collector) -> Patc
   header = @next_header()
   group = @forest.smaller_group(meter, edge, edit @walks) else panic("the graph has no cycle")
   @forest.set_collector(edge, collector)
-  bytes = flip_group(edit @cells, group, meter, collector, header, proof_only(@forest.meter_list()))
+  bytes =
+    give_collector(edit @cells, group, meter, collector, header, proof_only(@forest.meter_list()))
   @emit(Patch { version: header.version, is_rebuild: false, bytes })
 }
 
@@ -372,7 +374,7 @@ pub fn Directory.agrees_with(self, fingerprint: [u8]) -> Bool {
 
 // Gives a meter its collector by flipping the group beside it, and returns the patch that makes the
 // same change at a relay.
-fn flip_group(
+fn give_collector(
   edit arrays: Cells,
   group: [Cell],
   meter: Meter,

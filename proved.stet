@@ -164,7 +164,8 @@ const save_sizing_bytes = 42
 pub type Call = start | apply | catch_up
 
 // A relay refuses any message that has lost its end or gained bytes, whichever call it's given to.
-// The claims of `snapshot`, `add` and `reassign` say that all of a directory's messages decode.
+// The claims of `snapshot`, `add`, `reassign`, `assign` and `restore` say that all of a directory's
+// messages decode.
 pub fn receive_resized(edit relay: Relay, call: Call, sent: [u8], received: [u8]) fails Refusal {
   claim if wire.decode(sent) is not none and is_resized(received, sent, message_sizing_bytes) {
     fails :damaged and identical(relay, old relay)

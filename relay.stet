@@ -126,7 +126,7 @@ pub fn Relay.apply(edit self, patch: [u8]) fails Refusal {
     }
     :group(group) => {
       @check_follows(message.header)
-      flip_group(edit @cells, group)
+      apply_group(edit @cells, group)
     }
     :handover(start) => @check_handover(message.header, start)
   }
@@ -204,7 +204,7 @@ fn check_is_next(offered: Version, current: Version) fails Refusal {
 }
 
 // Checks the whole group before it changes any cell.
-fn flip_group(edit arrays: Cells, group: Group) fails Refusal {
+fn apply_group(edit arrays: Cells, group: Group) fails Refusal {
   spec before = (old arrays).contents()
 
   claim succeeds == can_flip(before, group.cells(), group.difference)

@@ -32,7 +32,9 @@
 //
 // So each message begins by fixing its own size, and a cut is found without the checksum's help.
 //
-// Never use the kind 'G'. Older relays read it as a group's patch that has no count.
+// An older relay refuses any kind that it doesn't know. The oldest know 'S', 'R' and 'G', which was
+// a group's patch with no count, so never use 'G'. Later ones, from before handovers, know 'S', 'R'
+// and 'P'.
 //
 // A relay's fingerprint goes the other way, and has just its generation, sequence number and
 // history, in 20 bytes. It needs no checksum, since a damaged one doesn't match.
@@ -123,7 +125,7 @@ pub fn encode_group(header: Header, difference: u32, group: [Cell]) -> List<u8> 
     and sent.difference == difference
     and sent.cells() == group
 
-  // Older relays know only these kinds, and refuse any other.
+  // So the oldest relays refuse it, and don't misread it as a patch with no count.
   claim result.first() is some(kind) and kind is not 'S' | 'R' | 'G'
 
   var bytes = begin('P', header, group_header_size + 4 * group.size)
@@ -140,7 +142,7 @@ pub fn encode_handover(generation: u64, start: Header) -> List<u8> {
   claim decode(result) == Message { header, body: :handover(start.version) }
   claim result.size <= 64
 
-  // Older relays know only 'S', 'R', and 'P' or 'G', and refuse any other kind.
+  // No relay from before handovers knows this kind, so they all refuse it.
   claim result.first() == 'H'
 
   version = Version { generation, sequence: 0 }
