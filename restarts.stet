@@ -145,7 +145,7 @@ fn load(bytes: [u8]) -> Directory? {
   var collectors = List.filled(save.meters.size, u32(0))
   arrays.lookup_all(save.meters, edit collectors)
   prove every at, collector in collectors { collector == arrays.lookup(save.meters[at]) }
-  if not peeling.can_peel(layout, save.meters, collectors, arrays.width) { return none }
+  if not peeling.can_peel(layout, save.meters, collectors) { return none }
 
   Directory {
     forest: try Forest.linked_in(save.link_order, layout, save.meters, collectors),

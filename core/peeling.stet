@@ -56,15 +56,7 @@ pub fn solve(
   loop {
     first_seed = splitmix.next(edit seed_state)
     layout = Layout { array_size, first_seed, second_seed: splitmix.next(edit seed_state) }
-    spec edges = Edges { layout, meters, collectors }
-    add_edges(edit nodes, layout, meters, collectors)
-    prove all_fit(nodes, width) by {
-      prove every cell, node in nodes { fits(node.value, width) } by {
-        tally_fits(edges, untouched(meters.size).turns, cell, meters.size, width)
-      }
-    }
-
-    if peel(edit nodes, edit leaves, proof_only(edges), proof_only(width)) == meters.size {
+    if peels_fully(edit nodes, edit leaves, layout, meters, collectors, proof_only(width)) {
       assign_values(edit nodes, leaves, proof_only(width))
       return Cells.filled_by(layout, width, cell => nodes[cell].value)
     }
@@ -81,16 +73,38 @@ pub fn are_last_seeds(layout: Layout, seed_state: u64) -> Bool {
     and layout.second_seed == splitmix.mix(seed_state)
 }
 
-// Returns whether the meters' graph has no cycle under these seeds, and no meter twice.
-pub fn can_peel(layout: Layout, meters: [Meter], collectors: [Collector], width: Width) -> Bool {
-  spec edges = Edges { layout, meters, collectors }
-
+// Returns whether the meters' graph has no cycle under these seeds, and no meter twice. The answer
+// doesn't depend on the collectors. But peeling carries one along each edge, and passing the real
+// ones is cheaper than making a list of zeros.
+pub fn can_peel(layout: Layout, meters: [Meter], collectors: [Collector]) -> Bool {
   require meters.size == collectors.size, meters.size <= u32.max_value()
-  proved require every collector in collectors { fits(collector, width) }
   claim terminates
   claim result == (are_distinct(meters) and is_acyclic(layout, meters))
 
   var nodes = List.filled(layout.cell_count(), Node {}), leaves = List<Cell>()
+  peels_fully(edit nodes, edit leaves, layout, meters, collectors, proof_only(32))
+}
+
+// Puts the meters' edges into blank nodes, peels them, and returns whether they all came off.
+fn peels_fully(
+  edit nodes: [Node],
+  edit leaves: List<Cell>,
+  layout: Layout,
+  meters: [Meter],
+  collectors: [Collector],
+  width: ProofOnly<Width>,
+) -> Bool {
+  spec edges = Edges { layout, meters, collectors }
+
+  require meters.size == collectors.size, nodes.size == layout.cell_count()
+  proved require meters.size <= u32.max_value(), every node in nodes { node == Node {} }
+  proved require leaves.size <= nodes.size + 1
+  proved require every collector in collectors { fits(collector, width) }
+  claim terminates
+  claim leaves.size <= nodes.size + 1 and all_fit(nodes, width)
+  claim result == (are_distinct(meters) and is_acyclic(layout, meters))
+  claim if result { is_fully_peeled(edges, nodes, leaves) }
+
   add_edges(edit nodes, layout, meters, collectors)
   prove all_fit(nodes, width) by {
     prove every cell, node in nodes { fits(node.value, width) } by {
@@ -98,7 +112,7 @@ pub fn can_peel(layout: Layout, meters: [Meter], collectors: [Collector], width:
     }
   }
 
-  peel(edit nodes, edit leaves, proof_only(edges), proof_only(width)) == meters.size
+  peel(edit nodes, edit leaves, proof_only(edges), width) == meters.size
 }
 
 fn add_edges(edit nodes: [Node], layout: Layout, meters: [Meter], collectors: [Collector]) {

@@ -49,7 +49,7 @@ test "a graph can be peeled exactly when it has no cycle" (first_seed: u64, numb
   layout = Layout { array_size: each(2, 12, 100), first_seed, second_seed: 1 }
   meters = numbers.map(number => u64(number))
   collectors = numbers.map(number => u32(number))
-  expect can_peel(layout, meters, collectors, 8) == not plain.has_cycle(layout, meters)
+  expect can_peel(layout, meters, collectors) == not plain.has_cycle(layout, meters)
 }
 
 test "the seeds that were drawn last are known from the state" (seed: u64) {
