@@ -86,7 +86,7 @@ pub fn can_peel(layout: Layout, meters: [Meter], collectors: [Collector]) -> Boo
 }
 
 // Puts the meters' edges into blank nodes, peels them, and returns whether they all came off.
-fn peels_fully(
+inline fn peels_fully(
   edit nodes: [Node],
   edit leaves: List<Cell>,
   layout: Layout,
