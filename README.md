@@ -4,54 +4,26 @@ An updatable Othello hash, which tells small relays which collector owns a meter
 Headquarters keeps a `Directory`, and each change that relays need returns a patch of about 39 bytes. You carry the bytes to each `Relay`, since the package does no input or output. Add it to a program with `stet add DIR utility/othello`, where DIR is this folder.
 
 ```stet
-import io
 import utility/othello { Directory, Relay, Settings }
 
-type Problem = unreadable_counter | headquarters_is_behind
-
-// Each new directory needs a higher generation. This saves it before any relay can see it.
-fn next_generation() -> u64 {
-  var generation = u64(1)
-  io.update("generation.txt", saved => {
-    if saved is some(digits) {
-      last = digits.trim().to_u64() else fail Problem.unreadable_counter
-      generation = last + 1
-    }
-
-    concat(["{generation}\n"])
-  })
-
-  generation
-}
-
 fn main() {
-  // At headquarters.
-  settings = Settings { collector_bits: 10, generation: next_generation() }
+  // Headquarters puts two meters at collectors 7 and 8. Ten bits allow 1,024 collectors.
+  // A real program needs a higher generation at each start, as "Generations" explains.
+  settings = Settings { collector_bits: 10, generation: 1 }
   var directory = Directory.new(settings, [(4_000_000_001, 7), (4_000_000_002, 8)])
-  snapshot = directory.snapshot()
-  patches = [directory.add(4_000_000_003, 9), directory.reassign(4_000_000_001, 512)]
 
-  // At a relay.
-  var relay = Relay.new(snapshot)
-  for patch in patches {
-    relay.apply(patch.bytes) catch refusal {
-      match refusal {
-        :stale => {}  // It's just a repeat.
-        :old_generation => {
-          // It may only be late, so ask headquarters for its version. See "Generations" below.
-          Log.line("refused a patch: {refusal}")
-          if directory.version < relay.version { fail Problem.headquarters_is_behind }
-        }
-        else => relay.catch_up(directory.snapshot())
-      }
-    }
-  }
+  // A relay starts from a snapshot, and can then look up any registered meter.
+  var relay = Relay.new(directory.snapshot())
+  Console.print("{relay.lookup(4_000_000_001)}")  // 7
 
+  // Headquarters moves that meter, and the relay applies the patch.
+  patch = directory.reassign(4_000_000_001, 512)
+  relay.apply(patch.bytes)
   Console.print("{relay.lookup(4_000_000_001)}")  // 512
 }
 ```
 
-`stet needs src/main.stet --fix` lets your program edit the counter's file. demo/main.stet is a longer example, which `stet build demo/main.stet -o tmp/demo && tmp/demo` builds and runs.
+examples/generations/main.stet adds a saved counter, and handles a relay's refusals. demo/main.stet is a longer example, which `stet build demo/main.stet -o tmp/demo && tmp/demo` builds and runs.
 
 | Call | What it does |
 |-|-|

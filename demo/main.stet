@@ -24,7 +24,7 @@ fn show(relay: Relay) {
 
 fn main() {
   // A real headquarters would read its meters from a database, and its generation from a counter
-  // that it saves, as in README.md.
+  // that it saves, as in examples/generations.
   assignments = List.filled_by(100_000, n => (u64(4_000_000_000 + n), u32(n % 50)))
   var directory = Directory.new(Settings { collector_bits: 6, generation: 1 }, assignments)
   var relay = Relay.new(directory.snapshot())

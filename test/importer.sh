@@ -1,7 +1,7 @@
 #!/bin/sh
-# Adds the package to an empty program, and proves and runs README.md's first example there. An
-# importer proves some of the package's claims again, without the help of proofs/found/ or
-# proved.stet.
+# Adds the package to an empty program, and proves and runs README.md's example there, and then
+# examples/generations. An importer proves some of the package's claims again, without the help of
+# proofs/found/ or proved.stet.
 set -eu
 
 package=$PWD
@@ -11,8 +11,15 @@ trap 'rm -rf "$program"' EXIT
 stet new "$program" tool empty
 cd "$program"
 stet add "$package" utility/othello
-awk '/^```/ { fences += 1; next } fences == 1' "$package/README.md" > src/main.stet
 rm -f src/main.tests
+
+awk '/^```/ { is_stet = $0 == "```stet"; next } is_stet' "$package/README.md" > src/main.stet
+stet prove --thorough
+test "$(stet run src/main.stet)" = "7
+512"
+
+example=$package/examples/generations
+sed 's|^import othello |import utility/othello |' "$example/main.stet" > src/main.stet
 stet needs src/main.stet --fix
 stet prove --thorough
 
